@@ -1,0 +1,72 @@
+// Handles one connection: it asks for a name, and then reads each line and sends the reply.
+import net
+import shared_state
+import tasks
+import server/listener
+import ./hall { Shared }
+
+const max_guests = 500
+const max_line_size = 1024
+const max_name_size = 12
+
+pub const options: listener.Options = listener.Options {
+  max_connections: max_guests,
+  files_per_connection: 0,
+  memory_per_connection: 128 << 10,
+  shutdown_timeout: 4s,
+  limits: tasks.Limits { cpu: :per_slice(10s), memory: 8 << 20 },
+}
+
+// However the connection ends, even in a panic, its Visit is dropped, and that runs the cleanup.
+unique type Visit { name: Text } cleanup exit_hall(name)
+
+fn exit_hall(name: Str) { shared_state.change(Shared, (hall, _) => hall.exit(name)) }
+
+pub fn handle_connection(edit connection: listener.Connection) {
+  connection.send("Welcome to the Endless Ceilidh! What's your name?\n")
+  visit = admit(edit connection)
+  connection.send("Come away in, {visit.name}.\n")
+  connection.idle_timeout = forever  // A guest may only listen. TCP keepalive drops a dead one.
+  loop {
+    connection.mark_idle()
+    line = connection.read_line(max_line_size).utf8_lossy()
+    match line.trim().lower_ascii() {
+      "" => {}
+      "who" => connection.send("{shared_state.read(Shared, hall => hall.describe_guests())}\n")
+      "quit" => return connection.send("Haste ye back!\n")
+      else => connection.send("I didn't catch that.\n")
+    }
+  }
+}
+
+// Asks until the client gives a name that is well formed and free.
+fn admit(edit connection: listener.Connection) -> Visit {
+  loop {
+    connection.mark_idle()
+    line = connection.read_line(max_line_size)
+    if parse_name(line) is some(name) {
+      if shared_state.change(Shared, (hall, _) => hall.enter(name)) { return Visit { name } }
+      connection.send("{name} is here already. What else are you called?\n")
+    } else {
+      connection.send("A name is 1 to {max_name_size} letters or digits. What's yours?\n")
+    }
+  }
+}
+
+// Everyone sees a name, so it has no spaces or controls, and just one spelling: "aNN" is "Ann".
+fn parse_name(line: [u8]) -> Text? {
+  word = line.trim()
+  if not 1 <= word.size <= max_name_size { return none }
+  if not word.all(byte => byte.is_letter() or byte.is_digit()) { return none }
+  concat([word[..1].upper_ascii(), word[1..].lower_ascii()]).into_text()
+}
+
+// The listener calls this whenever a connection ends, unless handle_connection returned normally.
+pub fn send_goodbye(socket: net.Conn, reason: listener.EndReason) {
+  match reason {
+    :full => _ = Net.write(socket, "The hall is full. Try again later.\n")
+    :draining => _ = Net.write(socket, "The hall is closing. Haste ye back!\n")
+    :too_long => _ = Net.write(socket, "That line was too long.\n")
+    :idle | :stopped(_) | :closed | :aborted => {}
+  }
+}
