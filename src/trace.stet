@@ -1,0 +1,195 @@
+// Traces where the four dancers of a set stand, and whose hands they hold, on every beat.
+import ./figure { Dancer, Figure, Move, Side, Who, mate }
+
+// A set dances on a patch of floor 7 spots square, so it can't run into the next set. Seen from
+// above with the band at the top, x grows to the right and y grows down the hall.
+pub const patch_radius = 3
+pub type Coordinate = Int where -patch_radius <= it <= patch_radius
+pub data Spot { x: Coordinate, y: Coordinate }
+
+// Where each dancer is, in the order of `Dancer.all`.
+pub type Spots = [Spot; 4]
+
+// The four places. Every figure begins and ends with the dancers on them, in some order.
+pub const top_lark = Spot { x: -2, y: -2 }
+pub const top_robin = Spot { x: 2, y: -2 }
+pub const bottom_lark = Spot { x: -2, y: 2 }
+pub const bottom_robin = Spot { x: 2, y: 2 }
+pub const starting_spots: Spots = [top_lark, top_robin, bottom_lark, bottom_robin]
+
+pub data Hand { dancer: Dancer, side: Side }
+
+// Two joined hands. The first belongs to the earlier dancer, so a hold is written in only one way.
+pub data Hold { first: Hand, second: Hand }
+
+// The set as it is at the end of one beat.
+pub data Frame { spots: Spots, holds: List<Hold> = [] }
+
+pub fn Frame.spot(self, dancer: Dancer) -> Spot { @spots[Int(dancer)] }
+
+// Returns a frame for each beat of the figures. It does just what they say, tangled or not.
+pub fn trace(figures: [Figure]) -> List<Frame> {
+  var frames = List<Frame>(), before = Frame { spots: starting_spots }
+  for figure in figures {
+    frames.append(trace_figure(figure, before))
+    before = frames[frames.size - 1]
+  }
+
+  frames
+}
+
+// Hands that are still joined in `before` stay joined until this figure's last beat. On that beat
+// the dancers step back to places, and let go of everything but what this figure keeps.
+fn trace_figure(figure: Figure, before: Frame) -> List<Frame> {
+  own_holds = holds_of(figure.move, before.spots)
+  var all_holds = copy before.holds
+  for hold in own_holds { all_holds.push_unique(hold) }
+
+  var frames = List<Frame>()
+  for beat in 1..=figure.beats() {
+    progress = Progress { beat, beats: figure.beats() }
+    var frame = Frame { spots: before.spots }
+    for dancer in Dancer.all {
+      frame.spots[Int(dancer)] = spot_during(figure.move, before.spots, dancer, progress)
+    }
+
+    if not progress.is_done() {
+      frame.holds = all_holds
+    } else if figure.keeps_hands {
+      frame.holds = own_holds
+    }
+
+    frames.push(frame)
+  }
+
+  frames
+}
+
+// How far through a figure the dancers are, counting from beat 1.
+data Progress { beat: Int, beats: Int }
+
+fn Progress.is_done(self) -> Bool { @beat == @beats }
+
+fn Progress.share_of(self, whole: Int) -> Int { whole * @beat / @beats }
+
+fn spot_during(move: Move, start: Spots, dancer: Dancer, progress: Progress) -> Spot {
+  here = start[Int(dancer)]
+  match move {
+    :circle(side, places) => here.go_round(progress.share_of(4 * places) * -clockwise_by(side))
+    :wheel(side, places) => {
+      if progress.is_done() { return here.go_round(4 * places * clockwise_by(side)) }
+      inner = Spot { x: here.x / 2, y: here.y / 2 }
+      inner.go_round(progress.share_of(2 * places) * clockwise_by(side))
+    }
+    :cross(who, side) => orbit(start, dancer, who, clockwise_by(side), progress)
+    :turn(who, side) => orbit(start, dancer, who, 2 * clockwise_by(side), progress)
+    :swing(who) => orbit(start, dancer, who, 4, progress)
+    :dosido(who) => orbit(start, dancer, who, 2, progress)
+    :set(who) => {
+      facing = start[Int(mate(who, dancer) else return here)]
+      rightward = [1, 0, -1, 0][progress.beat - 1]
+      Spot {
+        x: here.x - rightward * (facing.y - here.y).sign(),
+        y: here.y + rightward * (facing.x - here.x).sign(),
+      }
+    }
+    :cast(who) => along_the_line(here, mate(who, dancer) is not none, progress)
+    :lead(who) => along_the_line(here, mate(who, dancer) is none, progress)
+  }
+}
+
+// Giving the right hand takes a dancer clockwise, which is 1. So does circling to the left.
+fn clockwise_by(hand: Side) -> Int {
+  if hand is :right { 1 } else { -1 }
+}
+
+// Moves round the square that this spot is on, about the origin. Negative steps go
+// counterclockwise.
+fn Spot.go_round(self, steps: Int) -> Spot {
+  radius = max(@x.abs(), @y.abs())
+  var x: Int = @x, y: Int = @y
+  for _ in 0..steps.floor_mod(8 * radius) {
+    if y == -radius and x < radius {
+      x += 1
+    } else if x == radius and y < radius {
+      y += 1
+    } else if y == radius and x > -radius {
+      x -= 1
+    } else {
+      y -= 1
+    }
+  }
+
+  Spot { x, y }
+}
+
+// A pair steps in, goes round the point between them, and steps out to places. A diagonal pair
+// steps in to the sides of the set's middle, which has room for only one pair.
+fn orbit(start: Spots, dancer: Dancer, who: Who, half_turns: Int, progress: Progress) -> Spot {
+  here = start[Int(dancer)]
+  there = start[Int(mate(who, dancer) else return here)]
+  if progress.is_done() {
+    return if half_turns % 2 == 0 { here } else { there }
+  }
+
+  arm = if here.x == there.x { Spot { x: 0, y: here.y / 2 } } else { Spot { x: here.x / 2, y: 0 } }
+  offset = arm.go_round(4 * half_turns * (progress.beat - 1) / (progress.beats - 2))
+  Spot { x: (here.x + there.x) / 2 + offset.x, y: (here.y + there.y) / 2 + offset.y }
+}
+
+// Goes to the other place in the same line, by the outside of the set or the inside.
+fn along_the_line(here: Spot, is_outside: Bool, progress: Progress) -> Spot {
+  y = here.y - progress.share_of(2 * here.y)
+  if progress.is_done() { return Spot { x: here.x, y } }
+  Spot { x: here.x.sign() * if is_outside { 3 } else { 1 }, y }
+}
+
+fn holds_of(move: Move, start: Spots) -> List<Hold> {
+  var holds = List<Hold>()
+  for dancer in Dancer.all {
+    for side in Side.all {
+      hand = Hand { dancer, side }
+      other = hand_taken_by(hand, move, start) else continue
+      if Int(dancer) < Int(other.dancer) { holds.push(Hold { first: hand, second: other }) }
+    }
+  }
+
+  holds
+}
+
+fn hand_taken_by(hand: Hand, move: Move, start: Spots) -> Hand? {
+  here = start[Int(hand.dancer)]
+  match move {
+    :circle(_, _) => {
+      beside = dancer_on(start, here.go_round(4 * -clockwise_by(hand.side)))
+      Hand { dancer: beside, side: opposite(hand.side) }
+    }
+    :wheel(side, _) if side == hand.side => Hand {
+      dancer: dancer_on(start, here.go_round(8)),
+      side,
+    }
+    :cross(who, side) | :turn(who, side) if side == hand.side => Hand {
+      dancer: try mate(who, hand.dancer),
+      side,
+    }
+    :swing(who) => Hand { dancer: try mate(who, hand.dancer), side: opposite(hand.side) }
+    :lead(who) if hand.side == inside_hand(here) => {
+      dancer = try mate(who, hand.dancer)
+      Hand { dancer, side: inside_hand(start[Int(dancer)]) }
+    }
+    else => none
+  }
+}
+
+fn opposite(side: Side) -> Side {
+  if side is :left { :right } else { :left }
+}
+
+// The hand that is nearer the middle, for a dancer who faces along their line from this place.
+fn inside_hand(place: Spot) -> Side {
+  if place.x == place.y { :left } else { :right }
+}
+
+fn dancer_on(spots: Spots, place: Spot) -> Dancer {
+  Dancer.all[spots.find(place) else panic("every figure ends with a dancer on each place")]
+}
