@@ -22,6 +22,8 @@ pub data Hand { dancer: Dancer, side: Side }
 // Two joined hands. The first belongs to the earlier dancer, so a hold is written in only one way.
 pub data Hold { first: Hand, second: Hand }
 
+pub fn Hold.has_hand(self, hand: Hand) -> Bool { @first == hand or @second == hand }
+
 // The set as it is at the end of one beat.
 pub data Frame { spots: Spots, holds: List<Hold> = [] }
 
