@@ -1,5 +1,5 @@
 // Traces where the four dancers of a set stand, and whose hands they hold, on every beat.
-import ./figure { Dancer, Figure, Move, Side, Who, mate }
+import ./figure { Dancer, Figure, Move, Side, Who, beats_per_bar, mate }
 
 // A set dances on a patch of floor 7 spots square, so it can't run into the next set. Seen from
 // above with the band at the top, x grows to the right and y grows down the hall.
@@ -31,8 +31,12 @@ pub fn Frame.spot(self, dancer: Dancer) -> Spot { @spots[Int(dancer)] }
 
 // Returns a frame for each beat of the figures. It does just what they say, tangled or not.
 pub fn trace(figures: [Figure]) -> List<Frame> {
+  claim result.size == figures.sum(figure => figure.bars()) * beats_per_bar
+
   var frames = List<Frame>(), before = Frame { spots: starting_spots }
-  for figure in figures {
+  for at, figure in figures {
+    invariant frames.size == figures[..at].sum(done => done.bars()) * beats_per_bar
+
     frames.append(trace_figure(figure, before))
     before = frames[frames.size - 1]
   }
@@ -43,6 +47,8 @@ pub fn trace(figures: [Figure]) -> List<Frame> {
 // Hands that are still joined in `before` stay joined until this figure's last beat. On that beat
 // the dancers step back to places, and let go of everything but what this figure keeps.
 fn trace_figure(figure: Figure, before: Frame) -> List<Frame> {
+  claim result.size == figure.beats()
+
   own_holds = holds_of(figure.move, before.spots)
   var all_holds = copy before.holds
   for hold in own_holds { all_holds.push_unique(hold) }

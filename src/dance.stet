@@ -1,0 +1,83 @@
+// Decides whether some figures make a dance. Only `accept` can make a Dance, so the band never
+// plays one that hasn't passed.
+import ./figure { Figure, beats_per_bar }
+import ./tangle { Tangle, find_tangle, no_hand_holds_two, nobody_collides }
+import ./trace { Frame, Spots, bottom_lark, bottom_robin, top_lark, top_robin }
+
+pub table Tune | bars: Int | beat: Duration {
+  march        | 16        | 700ms
+  reel         | 32        | 600ms
+  jig          | 32        | 500ms
+  strathspey   | 32        | 850ms
+}
+
+// A dance as its composer wrote it, which may be unfinished or tangled.
+pub data Draft { title: Text, composer: Text, tune: Tune, figures: List<Figure> = [] }
+
+pub fn Draft.bars(self) -> Int { @figures.sum(figure => figure.bars()) }
+
+pub type Dance { pub readonly card: Draft, pub readonly frames: List<Frame> }
+  // It fills its tune exactly.
+  claim @card.figures.sum(figure => figure.bars()) == @card.tune.bars
+  claim @frames.size == @card.tune.bars * beats_per_bar
+  claim every frame in @frames { no_hand_holds_two(frame) and nobody_collides(frame) }
+  claim @frames.size > 0 and is_ready_to_go_again(@frames[@frames.size - 1])
+
+// Each couple is where the other began, with each dancer in their own line and their hands free.
+spec fn is_ready_to_go_again(frame: Frame) -> Bool {
+  start = trace.starting_spots
+  frame.holds.size == 0 and every i in 0..4 { frame.spots[i] == start[(i + 2) % 4] }
+}
+
+const progressed_spots: Spots = [bottom_lark, bottom_robin, top_lark, top_robin]
+
+pub type Flaw =
+  | tangled(beat: Int, tangle: Tangle)  // `beat` is an index into the frames.
+  | wrong_length(bars: Int, tune: Tune)
+  | no_progress
+  | out_of_place
+  | still_holding
+
+// Returns the flaw that a composer should mend first, given the frames of the draft's figures.
+pub fn find_flaw(draft: Draft, frames: [Frame]) -> Flaw? {
+  claim if result is none { draft.bars() == draft.tune.bars }
+  claim if result is none {
+    every frame in frames { no_hand_holds_two(frame) and nobody_collides(frame) }
+  }
+
+  claim if result is none {
+    frames.size > 0 and is_ready_to_go_again(frames[frames.size - 1])
+  }
+
+  for beat, frame in frames {
+    if find_tangle(frame) is some(tangle) { return :tangled(beat, tangle) }
+  }
+
+  if draft.bars() != draft.tune.bars { return :wrong_length(draft.bars(), draft.tune) }
+  last = frames[frames.size - 1]
+  if last.spots == trace.starting_spots { return :no_progress }
+  if last.spots != progressed_spots { return :out_of_place }
+  if not last.holds.is_empty() { return :still_holding }
+  none
+}
+
+pub fn accept(draft: Draft) -> Dance {
+  claim if succeeds {
+    result.card == draft and result.frames == trace.trace(draft.figures)
+  }
+
+  frames = trace.trace(draft.figures)
+  if find_flaw(draft, frames) is some(flaw) { fail flaw }
+  Dance { card: draft, frames }
+}
+
+pub fn Flaw.explain(self) -> Text {
+  match self {
+    :tangled(beat, tangle) =>
+      "there's a tangle in bar {beat / beats_per_bar + 1}: {tangle.explain()}"
+    :wrong_length(bars, tune) => "it takes {bars} bars, and a {tune.name} has {tune.bars}"
+    :no_progress => "everyone ends where they began, so nobody meets new neighbors"
+    :out_of_place => "it has to end with L2 R2 at the top and L1 R1 below them"
+    :still_holding => "hands are still kept at the end, when the couples have to move on"
+  }
+}
