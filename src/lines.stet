@@ -1,0 +1,147 @@
+// The two long lines: who stands where, and how that changes from one time through the tune to the
+// next.
+
+// Stand-ins make the lines up to this length, so that there's always someone new to meet.
+pub const min_couples = 6
+
+pub type Role = lark | robin
+
+// Each role has a player's name, or none for a stand-in. `id` follows a couple along the hall.
+pub data Couple { id: Int, lark: Text? = none, robin: Text? = none }
+
+pub fn Couple.player(self, role: Role) -> Str? {
+  if role is :lark { @lark } else { @robin }
+}
+
+fn Couple.has_players(self) -> Bool { @lark is not none or @robin is not none }
+
+// A dancer's place in the lines. Couples are counted from the band's end, which is the head.
+pub data Seat { couple: Int, role: Role }
+
+// Couples dance in sets of two, counted from the head, or from the second couple if the head one is
+// standing out. A couple that is left over at the foot stands out too.
+pub type Lines {
+  pub readonly couples: List<Couple>,
+  pub readonly is_head_out: Bool = false,
+  next_id: Int,
+}
+
+pub fn Lines.new() -> Lines {
+  Lines { couples: List.filled_by(min_couples, id => Couple { id }), next_id: min_couples }
+}
+
+// Returns the position of the other couple in this one's set, or none if it's standing out.
+pub fn Lines.neighbors_of(self, couple: Int) -> Int? {
+  other = if (couple % 2 == 1) == @is_head_out { couple + 1 } else { couple - 1 }
+  if 0 <= other < @couples.size { other } else { none }
+}
+
+pub fn Lines.seat_of(self, name: Str) -> Seat? {
+  couple = try @couples.find_where(each => each.lark == name or each.robin == name)
+  Seat { couple, role: if @couples[couple].lark == name { :lark } else { :robin } }
+}
+
+// These are the same lines, except that a stand-in has any place that `name` had.
+pub spec fn only_replaces(before: Lines, after: Lines, name: Str) -> Bool {
+  after.is_head_out == before.is_head_out
+    and after.couples.size == before.couples.size
+    and every at, was in before.couples {
+      after.couples[at].id == was.id
+        and after.couples[at].lark == (if was.lark == name { none } else { was.lark })
+        and after.couples[at].robin == (if was.robin == name { none } else { was.robin })
+    }
+}
+
+pub fn Lines.stand_in_for(edit self, name: Str) {
+  claim only_replaces(old self, self, name)
+
+  for edit couple in @couples {
+    if couple.lark == name { couple.lark = none }
+    if couple.robin == name { couple.robin = none }
+  }
+}
+
+// Gets ready for the next time through the tune.
+pub fn Lines.move_on(edit self, newcomers: [Text]) {
+  @progress()
+  @close_up()
+  @admit(newcomers)
+}
+
+// Where the couple that is now at `at` stood before the lines progressed, and the other way round.
+spec fn changed_with(before: Lines, at: Int) -> Int { before.neighbors_of(at) else at }
+
+// Records what the dance has done, and forms the new sets.
+fn Lines.progress(edit self) {
+  claim @couples.size == old @couples.size
+  claim every at, couple in @couples { couple == (old @couples)[changed_with(old self, at)] }
+
+  // No couple is in a set with the couple that it has just danced with.
+  claim every at in 0..@couples.size {
+    if @neighbors_of(at) is some(next) {
+      (old self).neighbors_of(changed_with(old self, at)) != changed_with(old self, next)
+    }
+  }
+
+  @couples = List.filled_by(@couples.size, at => @couples[@neighbors_of(at) else at])
+  @is_head_out = not @is_head_out
+}
+
+// Sends home each set, or couple standing out, that is all stand-ins. That changes nobody's
+// neighbors, and it stops the lines from growing without end as players come and go.
+fn Lines.close_up(edit self) {
+  var end = @couples.size
+  while end > 0 {
+    start = @neighbors_of(end - 1) else end - 1
+    is_spare = not @couples[start..end].any(couple => couple.has_players())
+    if is_spare and @couples.size - (end - start) >= min_couples {
+      @couples.remove_range(start, end)
+      if start == 0 { @is_head_out = false }
+    }
+
+    end = start
+  }
+}
+
+// Newcomers come in at the ends, in such a way that they all dance at once.
+fn Lines.admit(edit self, newcomers: [Text]) {
+  var rest = newcomers
+  for end in [0, @couples.size - 1] {
+    if rest.size % 2 == 1 and @offer_partner(end, rest[rest.size - 1]) {
+      rest = rest[..rest.size - 1]
+    }
+  }
+
+  var pairs = rest.chunks(2).list()
+  if @is_head_out and pairs.pop() is some(pair) {
+    @couples.insert(0, @new_couple(pair))
+    @is_head_out = false
+  }
+
+  if pairs.is_empty() { return }
+
+  // If a stand-in couple has to make up the sets, it goes first, so that the last of the newcomers
+  // are at the very foot, with the whole hall ahead of them.
+  is_foot_out = @neighbors_of(@couples.size - 1) is none
+  if is_foot_out == (pairs.size % 2 == 0) { @couples.push(@new_couple([])) }
+  for pair in pairs { @couples.push(@new_couple(pair)) }
+}
+
+// Gives a newcomer a stand-in's place in this couple, if that's beside a player who's about to
+// dance.
+fn Lines.offer_partner(edit self, at: Int, name: Str) -> Bool {
+  if @neighbors_of(at) is none { return false }
+  edit couple = @couples[at]
+  match (couple.lark is none, couple.robin is none) {
+    (true, false) => couple.lark = name
+    (false, true) => couple.robin = name
+    else => return false
+  }
+
+  true
+}
+
+fn Lines.new_couple(edit self, names: [Text]) -> Couple {
+  @next_id += 1
+  Couple { id: @next_id - 1, lark: names.get(0), robin: names.get(1) }
+}

@@ -1,0 +1,91 @@
+// Shows each couple as its two players, with `-` for a stand-in, and each set in brackets.
+fn Lines.sketch(self) -> Text {
+  var parts = List<Text>()
+  for at, couple in @couples {
+    pair = "{couple.lark else "-"}{couple.robin else "-"}"
+    parts.push(match @neighbors_of(at) {
+      none => pair
+      some(other) => if other > at { "[{pair}" } else { "{pair}]" }
+    })
+  }
+
+  parts.join(" ")
+}
+
+test "a couple travels the length of the hall, stands out once, and comes back" {
+  var lines = Lines(), seen = List<Text>()
+  lines.move_on(["A", "B"])
+  for _ in 0..8 {
+    seen.push(lines.sketch())
+    lines.move_on([])
+  }
+
+  expect seen == [
+    "[AB --] [-- --] [-- --] --",
+    "[AB --] [-- --] [-- --]",  // The stand-ins that they passed at the head have gone home.
+    "-- [AB --] [-- --] --",
+    "[-- --] [AB --] [-- --]",
+    "-- [-- --] [AB --] --",
+    "[-- --] [-- --] [AB --]",
+    "-- [-- --] [-- --] AB",
+    "[-- --] [-- --] [-- AB]",
+  ]
+}
+
+test "a lone newcomer partners a lone player who is at an end" {
+  var lines = Lines()
+  lines.move_on(["A"])
+  while not lines.sketch().ends_with("A-") { lines.move_on([]) }
+  lines.move_on(["B"])
+  expect lines.sketch().ends_with("AB]")
+}
+
+type Few = Int where 0 <= it <= 7
+
+// Some players leave during one time through the tune, and some arrive.
+data Round { departures: List<u8>, arrivals: Few }
+
+fn Lines.players(self) -> List<Text> {
+  @couples.flat_map(
+    couple => Role.all.filter_map(role => couple.player(role).map(name => "{name}"))
+  )
+}
+
+// Returns the id of the couple that this player is dancing with.
+fn Lines.neighbors_id(self, name: Str) -> Int? {
+  @couples[try @neighbors_of((try @seat_of(name)).couple)].id
+}
+
+test "the lines keep their rules as players come and go" (rounds: List<Round>) {
+  var lines = Lines(), present = List<Text>()
+  for number, round in rounds + List.filled(12, Round { departures: [], arrivals: 0 }) {
+    for pick in round.departures.first_items(3) {
+      if not present.is_empty() { lines.stand_in_for(present.remove(Int(pick) % present.size)) }
+    }
+
+    before = copy lines
+    newcomers = List.filled_by(round.arrivals, at => "P{number}.{at}")
+    lines.move_on(newcomers)
+    expect lines.players().sorted() == (present + newcomers).sorted()
+    expect min_couples
+      <= lines.couples.size
+      <= min_couples + 2 * (present.size + newcomers.size) + 1
+
+    for name in present {
+      // This also says that nobody stands out twice running.
+      expect lines.neighbors_id(name) != before.neighbors_id(name)
+      was = before.seat_of(name) else panic("a player was missing")
+      now = lines.seat_of(name) else panic("a player is missing")
+      expect now.role == was.role and lines.couples[now.couple].id == before.couples[was.couple].id
+    }
+
+    for name in newcomers {
+      expect lines.neighbors_id(name) is not none
+      at = lines.seat_of(name)?.couple else panic("a newcomer is missing")
+      is_new = lines.couples.map(couple => couple.id >= before.next_id)
+      expect not is_new[..at].has(false) or not is_new[at + 1..].has(false)
+    }
+
+    present.extend(newcomers)
+  }
+}
