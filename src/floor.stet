@@ -1,0 +1,89 @@
+// The dance floor: the lines, the dance that they are dancing, and how far through it they are.
+// Those three settle where everybody is.
+import ./dance { Dance }
+import ./figure { Dancer, beats_per_bar }
+import ./lines { Lines, only_replaces }
+import ./trace { Frame }
+
+// The band vamps for four bars before each time through, while the new sets form.
+pub const intro_beats = 4 * beats_per_bar
+
+pub type Floor {
+  pub readonly lines: Lines = Lines(),
+  pub readonly dance: Frozen<Dance>,
+  pub readonly beat: Int = -intro_beats,  // The tune begins on beat 0.
+  pub readonly waiting: List<Text> = [],  // Those who will come in the next time it begins.
+}
+  claim every method except [start_again] { keeps_places(old self, self) }
+
+// It's the same dance, in the same sets, and every place has the same dancer or else a stand-in.
+spec fn keeps_places(before: Floor, after: Floor) -> Bool {
+  identical(after.dance, before.dance)
+    and after.lines.is_head_out == before.lines.is_head_out
+    and after.lines.couples.size == before.lines.couples.size
+    and every at, was in before.lines.couples {
+      now = after.lines.couples[at]
+      now.id == was.id
+        and (now.lark is none or now.lark == was.lark)
+        and (now.robin is none or now.robin == was.robin)
+    }
+}
+
+pub fn Floor.new(take dance: Frozen<Dance>) -> Floor { Floor { dance } }
+
+// Puts a player on the list to come in. Returns false if they're on it already, or in the lines.
+pub fn Floor.arrive(edit self, name: Str) -> Bool {
+  claim identical(self, Floor { ..old self, waiting: @waiting })
+
+  if @part_of(name) is not :watching { return false }
+  @waiting.push(name)
+  true
+}
+
+// A stand-in takes over at once, from the very spot that the player is on.
+pub fn Floor.depart(edit self, name: Str) {
+  claim only_replaces(old @lines, @lines, name) and @beat == old @beat
+
+  @waiting.retain(other => other != name)
+  @lines.stand_in_for(name)
+}
+
+pub fn Floor.is_on_last_beat(self) -> Bool { @beat >= @dance.frames.size - 1 }
+
+pub fn Floor.next_beat(edit self) {
+  require not @is_on_last_beat()
+  claim identical(@lines, old @lines)
+
+  @beat += 1
+}
+
+// This is the only way to change anyone's place, and it has to wait for the last figure to end.
+pub fn Floor.start_again(edit self, take dance: Frozen<Dance>) {
+  proved require @is_on_last_beat()
+
+  @lines.move_on(@waiting)
+  @waiting.clear()
+  @dance = dance
+  @beat = -intro_beats
+}
+
+// How every set looks on this beat.
+pub fn Floor.frame(self) -> Frame {
+  if @beat < 0 { Frame { spots: trace.starting_spots } } else { @dance.frames[@beat] }
+}
+
+// A player's part in this time through. `ones` is where their set's upper couple is in the lines.
+pub type Part = watching | waiting | standing_out | dancing(ones: Int, dancer: Dancer)
+
+pub fn Floor.part_of(self, name: Str) -> Part {
+  seat = @lines.seat_of(name) else return if @waiting.has(name) { :waiting } else { :watching }
+  neighbors = @lines.neighbors_of(seat.couple) else return :standing_out
+  :dancing(min(seat.couple, neighbors), dancer_in(seat.couple < neighbors, seat.role))
+}
+
+pub table dancer_in(is_ones: Bool, role: lines.Role) -> Dancer {
+  true  | :lark  => :lark_one
+  true  | :robin => :robin_one
+  false | :lark  => :lark_two
+  false | :robin => :robin_two
+}
