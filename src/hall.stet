@@ -1,16 +1,39 @@
 // The state that all connections share. A change runs on a draft, so if it fails or panics, the
 // hall stays as it was and the other connections carry on.
-import shared_state { SharedState, Table, Visitor }
+import shared_state { SharedState, Table, Tx, Visitor }
+import tasks
+import ./floor { Floor }
+import ./programme { Programme }
+import ./view
+
+const max_outbox_size = 16 << 10  // A guest who falls further behind than this is disconnected.
+const news_added = tasks.Notify.new()
 
 pub shared port Shared = SharedState<Hall>
 
-type Guest {}
+// The band's speed, as a percentage of each tune's usual one.
+pub type Tempo = Int where 25 <= it <= 400
 
-pub type Hall { guests: Table<Text, Guest> = Table() }
+// What a guest has yet to be sent. If `is_last` is set, their connection ends after that.
+pub data Outbox { text: Text = "", is_last: Bool = false }
+
+type Guest { outbox: Outbox = Outbox {} }
+
+pub type Hall {
+  pub readonly floor: Floor,
+  pub readonly programme: Programme,
+  tempo: Tempo,
+  guests: Table<Text, Guest> = Table(),
+}
+
+pub fn Hall.new(tempo: Tempo) -> Hall {
+  programme = Programme()
+  Hall { floor: Floor(programme.playing), programme, tempo }
+}
 
 fn Hall.visit_tables(edit self, edit visitor: Visitor) { @guests.visit(edit visitor) }
 
-pub fn new() -> SharedState<Hall> { shared_state.new(Hall {}, Hall.visit_tables) }
+pub fn new(tempo: Tempo) -> SharedState<Hall> { shared_state.new(Hall(tempo), Hall.visit_tables) }
 
 // Lets a guest in, unless someone here already has that name.
 pub fn Hall.enter(edit self, name: Str) -> Bool {
@@ -19,6 +42,63 @@ pub fn Hall.enter(edit self, name: Str) -> Bool {
   true
 }
 
-pub fn Hall.exit(edit self, name: Str) { @guests.remove(name) }
+pub fn Hall.exit(edit self, edit tx: Tx, name: Str) {
+  _ = @sit(edit tx, name)
+  @guests.remove(name)
+}
 
 pub fn Hall.describe_guests(self) -> Text { "Here tonight: {@guests.keys().sorted().join(", ")}" }
+
+// Takes a guest onto the floor, and returns the reply.
+pub fn Hall.join(edit self, name: Str) -> Text {
+  if not @floor.arrive(name) { return "You've joined already." }
+  wait = @beat_length() * (@floor.dance.frames.size - @floor.beat)
+  "You'll come in at an end of the lines in about {wait.ms().ceil_div(1000)} s."
+}
+
+// Takes a guest off the floor, and returns the reply.
+pub fn Hall.sit(edit self, edit tx: Tx, name: Str) -> Text {
+  part = @floor.part_of(name)
+  @floor.depart(name)
+  if part is :dancing(ones, _) {
+    for other in @floor.lines.players_in(ones, ones + 2) {
+      @tell(edit tx, other, "{name} has left your set, and a stand-in steps in.")
+    }
+  }
+
+  match part {
+    :watching => "You're sitting already."
+    :waiting => "You sit back down."
+    :standing_out | :dancing(_, _) => "You sit down, and a stand-in takes your place."
+  }
+}
+
+pub fn Hall.beat_length(self) -> Duration { @floor.dance.card.tune.beat * 100 / @tempo }
+
+pub fn Hall.play_beat(edit self, edit tx: Tx) {
+  if @floor.is_on_last_beat() {
+    @programme.move_on()
+    @floor.start_again(@programme.playing)
+    for name in @guests.keys() { @tell(edit tx, name, view.announcement(@floor, name)) }
+  } else {
+    @floor.next_beat()
+  }
+}
+
+// The key that is woken when something is added to this guest's outbox.
+pub fn news_for(name: Str) -> tasks.Notify { news_added.derive_from_text(name) }
+
+pub fn Hall.has_news(self, name: Str) -> Bool { @guests.at(name).outbox.text != "" }
+
+pub fn Hall.take_outbox(edit self, name: Str) -> Outbox {
+  replace(edit @guests.at_to_edit(name).outbox, Outbox {})
+}
+
+// Only a guest's own task writes to their socket, so a slow reader never holds up the band.
+fn Hall.tell(edit self, edit tx: Tx, name: Str, line: Str) {
+  edit outbox = @guests.at_to_edit(name).outbox
+  if outbox.is_last { return }
+  outbox.is_last = outbox.text.size + line.size > max_outbox_size
+  outbox.text.add(if outbox.is_last { "You fell too far behind the band.\n" } else { "{line}\n" })
+  tx.wake_all(news_for(name))
+}

@@ -41,6 +41,18 @@ pub fn Lines.seat_of(self, name: Str) -> Seat? {
   Seat { couple, role: if @couples[couple].lark == name { :lark } else { :robin } }
 }
 
+// Returns the players in the couples from `start` up to `end`.
+pub fn Lines.players_in(self, start: Int, end: Int) -> List<Text> {
+  var names = List<Text>()
+  for couple in @couples[start..end] {
+    for role in Role.all {
+      if couple.player(role) is some(name) { names.push(name) }
+    }
+  }
+
+  names
+}
+
 // These are the same lines, except that a stand-in has any place that `name` had.
 pub spec fn only_replaces(before: Lines, after: Lines, name: Str) -> Bool {
   after.is_head_out == before.is_head_out

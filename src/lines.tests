@@ -45,12 +45,6 @@ type Few = Int where 0 <= it <= 7
 // Some players leave during one time through the tune, and some arrive.
 data Round { departures: List<u8>, arrivals: Few }
 
-fn Lines.players(self) -> List<Text> {
-  @couples.flat_map(
-    couple => Role.all.filter_map(role => couple.player(role).map(name => "{name}"))
-  )
-}
-
 // Returns the id of the couple that this player is dancing with.
 fn Lines.neighbors_id(self, name: Str) -> Int? {
   @couples[try @neighbors_of((try @seat_of(name)).couple)].id
@@ -66,7 +60,7 @@ test "the lines keep their rules as players come and go" (rounds: List<Round>) {
     before = copy lines
     newcomers = List.filled_by(round.arrivals, at => "P{number}.{at}")
     lines.move_on(newcomers)
-    expect lines.players().sorted() == (present + newcomers).sorted()
+    expect lines.players_in(0, lines.couples.size).sorted() == (present + newcomers).sorted()
     expect min_couples
       <= lines.couples.size
       <= min_couples + 2 * (present.size + newcomers.size) + 1

@@ -1,22 +1,24 @@
-// ceilidh --listen HOST:PORT
+// ceilidh --listen HOST:PORT [--tempo PERCENT]
 //
 // A Scottish social dance that never stops. README.md says how to play.
 
 import cli
 import net
+import shared_state
 import tasks
 import server/listener
-import ./hall { Shared }
+import ./hall { Shared, Tempo }
 import ./talk
 
 data Options is cli.Cli {
   listen: net.Address,  // where players connect
+  tempo: Tempo = 100,   // the band's speed, as a percentage of the usual
 }
 
 // The exit code is 2 for a bad option, and 1 for any other failure.
 fn main() {
-  Options { listen: address } = cli.read<Options>("ceilidh")
-  with Shared = hall.new() {
+  Options { listen: address, tempo } = cli.read<Options>("ceilidh")
+  with Shared = hall.new(tempo) {
     has_listened = listener.serve(
       address.host,
       address.port,
@@ -24,7 +26,15 @@ fn main() {
       port => Console.line("listening on {address.line_with_port(port)}"),
       connection => talk.handle_connection(edit connection),
       talk.send_goodbye,
+      background: play,
     )
     if not has_listened { tasks.quit(1) }
+  }
+}
+
+// Each beat is timed from the one before, so after a stall the band doesn't rush to catch up.
+fn play() {
+  while tasks.sleep(shared_state.read(Shared, hall => hall.beat_length())) is :woke {
+    shared_state.change(Shared, (hall, tx) => hall.play_beat(edit tx))
   }
 }

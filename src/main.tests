@@ -1,7 +1,7 @@
 // These tests run the real main on a simulated network and clock, so a wait takes no time and a
 // race can be repeated.
 import tasks
-import server/scenarios { checkpoint, close, send_sigterm, write_bytes }
+import server/scenarios { checkpoint, close, send_sigterm, wait, write_bytes, write_bytes_until }
 
 fn with_server(scenario: fn()) {
   scenarios.run(main, settings: ["--listen", "127.0.0.1:8090"], scenario)
@@ -10,6 +10,14 @@ fn with_server(scenario: fn()) {
 // Sends a line on the named connection, which stays open, and returns what arrives next.
 fn send(connection: Str, line: Str) -> Text {
   write_bytes(connection, "{line}\n", 1s).bytes().utf8_lossy()
+}
+
+// Listens until this text arrives, which has to be within two minutes. Returns all that was heard.
+fn hear(connection: Str, text: Str) -> Text {
+  reply = write_bytes_until(connection, "", 2m, so_far => so_far.contains(text))
+  heard = reply.bytes().utf8_lossy()
+  expect heard.contains(text)
+  heard
 }
 
 // Connects a guest. The connection has the guest's name.
@@ -57,5 +65,74 @@ test "a shutdown doesn't wait for an idle guest" with scenarios {
     send_sigterm()
     expect since.exit_codes() == [0]
     expect checkpoint().at - since.at < 1000
+  })
+}
+
+test "newcomers come in at an end when the tune starts again" with scenarios {
+  with_server(() => {
+    for name in ["Ann", "Bob"] {
+      enter(name)
+      expect send(name, "join").starts_with("You'll come in at an end of the lines in about 28 s.")
+    }
+
+    expect send("Ann", "join") == "You've joined already.\n"
+    expect send("Ann", "hall").ends_with("Waiting to come in: Ann, Bob\n")
+    expect hear("Bob", "You're").ends_with("""
+      == "Come Away In", a 16-bar march by the band ==
+      Your set: L1 Ann   R1 Bob   L2 (Isla)   R2 (Fergus)
+      You're R1, robin of the ones. Dance for: partners, neighbors, ones, robins, seconds.
+
+      """)
+    expect send("Bob", "hall").lines()[3] == `           Ann \/ Bob           ones  <- you`
+  })
+}
+
+test "a stand-in takes over in mid-figure from a player who hangs up" with scenarios {
+  with_server(() => {
+    for name in ["Ann", "Bob"] {
+      enter(name)
+      _ = send(name, "join")
+    }
+
+    _ = hear("Bob", "You're")
+    wait(5700ms)
+    before = send("Bob", "floor")
+    expect before.contains("+ bar 1 ")
+      and before.ends_with("L1 Ann   R1 Bob   L2 (Isla)   R2 (Fergus)\n")
+    close("Ann")
+    expect hear("Bob", "Ann") == "Ann has left your set, and a stand-in steps in.\n"
+    expect before.ends_with(send("Bob", "floor").replace("(Mhairi)", "Ann"))
+    expect send("Bob", "sit") == "You sit down, and a stand-in takes your place.\n"
+    expect send("Bob", "sit") == "You're sitting already.\n"
+  })
+}
+
+test "players who join and leave at once each end up with one place or none" with scenarios {
+  with_server(() => {
+    names = ["Ann", "Bob", "Cam", "Dod", "Eve"]
+    for name in names { enter(name) }
+    simulate(only: [], () => {
+      _ = tasks.map(names, name => send(name, if name < "D" { "join\njoin" } else { "join\nsit" }))
+    })
+
+    _ = hear("Ann", "You're")
+    chart = send("Ann", "hall")
+    expect names.map(name => chart.count(name)) == [1, 1, 1, 0, 0]
+  })
+}
+
+test "the card and the list of dances show what the band is playing" with scenarios {
+  with_server(() => {
+    enter("Ann")
+    expect send("Ann", "card") == """
+      "Come Away In", a 16-bar march by the band
+        1. bars 1-4    circle left 4 keep
+        2. bars 5-8    circle right 4
+        3. bars 9-12   partners swing
+        4. bars 13-16  ones cast
+
+      """
+    _ = hear("Ann", "Puffins")
+    expect send("Ann", "dances").starts_with("Playing:   \"The Puffins' Reel\", a 32-bar reel")
   })
 }

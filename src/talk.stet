@@ -1,9 +1,10 @@
-// Handles one connection: it asks for a name, and then reads each line and sends the reply.
+// Handles one connection: it asks for a name, and then passes commands in and news out.
 import net
 import shared_state
 import tasks
 import server/listener
-import ./hall { Shared }
+import ./command { Reply, Session }
+import ./hall { Shared, news_for }
 
 const max_guests = 500
 const max_line_size = 1024
@@ -20,24 +21,38 @@ pub const options: listener.Options = listener.Options {
 // However the connection ends, even in a panic, its Visit is dropped, and that runs the cleanup.
 unique type Visit { name: Text } cleanup exit_hall(name)
 
-fn exit_hall(name: Str) { shared_state.change(Shared, (hall, _) => hall.exit(name)) }
+fn exit_hall(name: Str) {
+  shared_state.change(Shared, (hall, tx) => hall.exit(edit tx, name))
+}
 
 pub fn handle_connection(edit connection: listener.Connection) {
   connection.send("Welcome to the Endless Ceilidh! What's your name?\n")
   visit = admit(edit connection)
-  connection.send("Come away in, {visit.name}.\n")
+  connection.send("Come away in, {visit.name}.\n{command.help}\n")
   connection.idle_timeout = forever  // A guest may only listen. TCP keepalive drops a dead one.
+
+  var session = Session { name: visit.name }
   loop {
     connection.mark_idle()
-    line = connection.read_line(max_line_size).utf8_lossy()
-    match line.trim().lower_ascii() {
-      "" => {}
-      "who" => connection.send("{shared_state.read(Shared, hall => hall.describe_guests())}\n")
-      "quit" => return connection.send("Haste ye back!\n")
-      else => connection.send("I didn't catch that.\n")
+    line = connection.read_line_or(max_line_size, news_for(visit.name), () => has_news(visit.name))
+    reply: Reply = if line is some(bytes) { session.run(bytes.utf8_lossy()) } else { :nothing }
+
+    // Whatever is in the outbox happened before the command ended, so it goes before the reply.
+    if has_news(visit.name) {
+      outbox = shared_state.change(Shared, (hall, _) => hall.take_outbox(visit.name))
+      connection.send(outbox.text)
+      if outbox.is_last { return }
+    }
+
+    match reply {
+      :say(text) => connection.send("{text}\n")
+      :nothing => {}
+      :goodbye => return connection.send("Haste ye back!\n")
     }
   }
 }
+
+fn has_news(name: Str) -> Bool { shared_state.read(Shared, hall => hall.has_news(name)) }
 
 // Asks until the client gives a name that is well formed and free.
 fn admit(edit connection: listener.Connection) -> Visit {

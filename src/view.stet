@@ -1,0 +1,106 @@
+// Puts the floor and the programme into words and pictures.
+import ./chart { Panel }
+import ./dance { Draft }
+import ./figure { Dancer, Who, beats_per_bar, mate }
+import ./floor { Floor, dancer_in }
+import ./lines { Couple, Role }
+import ./programme { Programme }
+
+const stand_in_names: List<Text> = [
+  "Morag", "Hamish", "Isla", "Fergus", "Elspeth", "Angus", "Catriona", "Dougal", "Eilidh", "Rab",
+  "Shona", "Calum", "Mhairi", "Lachlan", "Effie", "Ewan", "Flora", "Murdo", "Ailsa", "Tam",
+  "Kirsty", "Ruaridh", "Senga", "Alasdair", "Nessa",
+]
+
+// A stand-in's name is in parentheses, which a player's can't have.
+fn name_in(couple: Couple, role: Role) -> Text {
+  if couple.player(role) is some(name) { return name }
+  "({stand_in_names[(2 * couple.id + Int(role)) % stand_in_names.size]})"
+}
+
+pub fn billing(card: Draft) -> Text {
+  "\"{card.title}\", a {card.tune.bars}-bar {card.tune.name} by {card.composer}"
+}
+
+fn bar_of(floor: Floor) -> Text {
+  if floor.beat < 0 { "intro" } else { "bar {floor.beat / beats_per_bar + 1}" }
+}
+
+pub fn hall(floor: Floor, viewer: Str) -> Text {
+  var rows: List<Text> = [
+    "{billing(floor.dance.card)}: {bar_of(floor)}",
+    "          ~ the band ~",
+    "         larks    robins",
+  ]
+  for at, couple in floor.lines.couples {
+    (way, note) = match floor.lines.neighbors_of(at) {
+      none => ("..", "standing out")
+      some(other) => if other > at { ("\\/", "ones") } else { ("/\\", "twos") }
+    }
+
+    if at > 0 and note != "twos" { rows.push("") }
+    you = if couple.lark == viewer or couple.robin == viewer { "  <- you" } else { "" }
+    lark = name_in(couple, :lark).pad_start(14)
+    rows.push("{lark} {way} {name_in(couple, :robin).pad_end(14)}{note}{you}")
+  }
+
+  if not floor.waiting.is_empty() { rows.push("Waiting to come in: {floor.waiting.join(", ")}") }
+  rows.join("\n")
+}
+
+// Says who is who in the set whose ones are at this position in the lines.
+fn set_members(floor: Floor, ones: Int) -> Text {
+  var members = List<Text>()
+  for is_ones in [true, false] {
+    couple = floor.lines.couples[if is_ones { ones } else { ones + 1 }]
+    for role in Role.all {
+      members.push("{dancer_in(is_ones, role).label} {name_in(couple, role)}")
+    }
+  }
+
+  members.join("   ")
+}
+
+// Shows the viewer's set on this beat, or the set nearest the band if they aren't in one.
+pub fn set(floor: Floor, viewer: Str) -> Text {
+  top = if floor.lines.is_head_out { 1 } else { 0 }
+  ones = if floor.part_of(viewer) is :dancing(own, _) { own } else { top }
+  "{chart.draw([Panel { caption: bar_of(floor), frame: floor.frame() }])}\n{set_members(floor, ones)}"
+}
+
+// What a guest is told as a time through begins.
+pub fn announcement(floor: Floor, guest: Str) -> Text {
+  heading = "== {billing(floor.dance.card)} =="
+  match floor.part_of(guest) {
+    :watching | :waiting => heading
+    :standing_out => "{heading}\nYou've reached the end of the hall. Catch your breath this time."
+    :dancing(ones, dancer) => """
+      {heading}
+      Your set: {set_members(floor, ones)}
+      You're {dancer.label}, {dancer.title}. Dance for: {groups_of(dancer)}.
+      """
+  }
+}
+
+fn groups_of(dancer: Dancer) -> Text {
+  Who.all.filter(who => mate(who, dancer) is not none).map(who => who.name).join(", ")
+}
+
+// Lists the figures, each with its number and its bars.
+pub fn card(draft: Draft) -> Text {
+  var rows: List<Text> = [billing(draft)], done = 0
+  for at, figure in draft.figures {
+    bars = "{done + 1}-{done + figure.bars()}"
+    rows.push("{"{at + 1}".pad_start(3)}. bars {bars.pad_end(6)} {figure.notation()}")
+    done += figure.bars()
+  }
+
+  rows.join("\n")
+}
+
+pub fn dances(programme: Programme) -> Text {
+  var rows: List<Text> = ["Playing:   {billing(programme.playing.card)}"]
+  for dance in programme.requests { rows.push("Coming up: {billing(dance.card)}") }
+  for dance in programme.book { rows.push("Later:     {billing(dance.card)}") }
+  rows.join("\n")
+}
