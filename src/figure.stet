@@ -88,6 +88,21 @@ pub fn Figure.step(self) -> Step {
   }
 }
 
+// Says whether the call is for this dancer. Those who only make way for a cast or a lead don't
+// count.
+pub fn Figure.is_danced_by(self, dancer: Dancer) -> Bool {
+  match @move {
+    :circle(_, _) | :wheel(_, _) => true
+    :cross(who, _)
+      | :turn(who, _)
+      | :swing(who)
+      | :set(who)
+      | :dosido(who)
+      | :cast(who)
+      | :lead(who) => mate(who, dancer) is not none
+  }
+}
+
 // Returns the figure as a composer would write it.
 pub fn Figure.notation(self) -> Text {
   step = @step().name
