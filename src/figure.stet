@@ -57,6 +57,10 @@ pub table Step | key: Str | takes_hands: Bool {
   lead         | "l"      | true
 }
 
+pub fn Step.from_answer(word: Str) -> Step? {
+  Step.all.first_where(step => word == step.key or word == step.name)
+}
+
 // With `keeps_hands`, the dancers hold on all through the figure that comes next.
 pub data Figure { move: Move, keeps_hands: Bool = false }
 

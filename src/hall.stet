@@ -2,11 +2,14 @@
 // hall stays as it was and the other connections carry on.
 import shared_state { SharedState, Table, Tx, Visitor }
 import tasks
+import ./call { Ask, Call, Tally, judge, open_call, warning_beats }
+import ./figure { Step }
 import ./floor { Floor }
 import ./programme { Programme }
 import ./view
 
 const max_outbox_size = 16 << 10  // A guest who falls further behind than this is disconnected.
+const leaders_shown = 10
 const news_added = tasks.Notify.new()
 
 pub shared port Shared = SharedState<Hall>
@@ -17,23 +20,26 @@ pub type Tempo = Int where 25 <= it <= 400
 // What a guest has yet to be sent. If `is_last` is set, their connection ends after that.
 pub data Outbox { text: Text = "", is_last: Bool = false }
 
-type Guest { outbox: Outbox = Outbox {} }
+type Guest { outbox: Outbox = Outbox {}, tally: Tally = Tally() }
 
 pub type Hall {
   pub readonly floor: Floor,
   pub readonly programme: Programme,
   tempo: Tempo,
+  beat_began: MonotonicTime,
   guests: Table<Text, Guest> = Table(),
 }
 
-pub fn Hall.new(tempo: Tempo) -> Hall {
+pub fn Hall.new(tempo: Tempo, now: MonotonicTime) -> Hall {
   programme = Programme()
-  Hall { floor: Floor(programme.playing), programme, tempo }
+  Hall { floor: Floor(programme.playing), programme, tempo, beat_began: now }
 }
 
 fn Hall.visit_tables(edit self, edit visitor: Visitor) { @guests.visit(edit visitor) }
 
-pub fn new(tempo: Tempo) -> SharedState<Hall> { shared_state.new(Hall(tempo), Hall.visit_tables) }
+pub fn new(tempo: Tempo) -> SharedState<Hall> {
+  shared_state.new(Hall(tempo, Clock.monotonic()), Hall.visit_tables)
+}
 
 // Lets a guest in, unless someone here already has that name.
 pub fn Hall.enter(edit self, name: Str) -> Bool {
@@ -53,13 +59,15 @@ pub fn Hall.describe_guests(self) -> Text { "Here tonight: {@guests.keys().sorte
 pub fn Hall.join(edit self, name: Str) -> Text {
   if not @floor.arrive(name) { return "You've joined already." }
   wait = @beat_length() * (@floor.dance.frames.size - @floor.beat)
-  "You'll come in at an end of the lines in about {wait.ms().ceil_div(1000)} s."
+  "You'll come in at an end of the lines in about {wait.ms().ceil_div(1000)} s. "
+    + "Till then, practice: when you're told NOW, enter the [key] from the call."
 }
 
 // Takes a guest off the floor, and returns the reply.
 pub fn Hall.sit(edit self, edit tx: Tx, name: Str) -> Text {
   part = @floor.part_of(name)
   @floor.depart(name)
+  @guests.at_to_edit(name).tally.excuse()
   if part is :dancing(ones, _) {
     for other in @floor.lines.players_in(ones, ones + 2) {
       @tell(edit tx, other, "{name} has left your set, and a stand-in steps in.")
@@ -75,7 +83,10 @@ pub fn Hall.sit(edit self, edit tx: Tx, name: Str) -> Text {
 
 pub fn Hall.beat_length(self) -> Duration { @floor.dance.card.tune.beat * 100 / @tempo }
 
-pub fn Hall.play_beat(edit self, edit tx: Tx) {
+pub fn Hall.play_beat(edit self, edit tx: Tx, now: MonotonicTime) {
+  @beat_began = now
+  if open_call(@floor.dance, @floor.beat)?.start == @floor.beat { @close_call(edit tx) }
+
   if @floor.is_on_last_beat() {
     @programme.move_on()
     @floor.start_again(@programme.playing)
@@ -83,6 +94,51 @@ pub fn Hall.play_beat(edit self, edit tx: Tx) {
   } else {
     @floor.next_beat()
   }
+
+  if open_call(@floor.dance, @floor.beat) is some(call) { @speak(edit tx, call) }
+}
+
+fn Hall.close_call(edit self, edit tx: Tx) {
+  for name in @guests.keys() {
+    if @guests.at_to_edit(name).tally.close() { @tell(edit tx, name, "Missed that one!") }
+  }
+}
+
+// Those who are sitting or standing out are left in peace, so that they can compose.
+fn Hall.speak(edit self, edit tx: Tx, call: Call) {
+  words = call.words(@floor.beat)
+  is_new = @floor.beat == call.start - warning_beats
+  for name in @guests.keys() {
+    ask: Ask = match @floor.part_of(name) {
+      :watching | :standing_out => continue
+      :waiting => :practice(call.figure.step())
+      :dancing(_, dancer) => call.ask_of(@floor.dance, dancer)
+    }
+
+    if is_new { @guests.at_to_edit(name).tally.hear(ask) }
+    @tell(edit tx, name, words)
+  }
+}
+
+// Judges a guest's answer to the open call, and returns the reply.
+pub fn Hall.answer(edit self, name: Str, step: Step, now: MonotonicTime) -> Text {
+  call = open_call(@floor.dance, @floor.beat) else return "Wait for the next call."
+  lateness = now - @beat_began - @beat_length() * (call.start - @floor.beat)
+  timing = judge(lateness, @beat_length())
+  @guests.at_to_edit(name).tally.answer(step, timing)
+}
+
+// Lists the leaders, and then the viewer if they aren't among them.
+pub fn Hall.describe_scores(self, viewer: Str) -> Text {
+  ranking = @guests.keys().sorted().sorted_by(name => -@guests.at(name).tally.points)
+  var rows = List<Text>()
+  for at, name in ranking {
+    if at < leaders_shown or name == viewer {
+      rows.push(view.score(at + 1, name, @guests.at(name).tally))
+    }
+  }
+
+  rows.join("\n")
 }
 
 // The key that is woken when something is added to this guest's outbox.

@@ -35,6 +35,6 @@ fn main() {
 // Each beat is timed from the one before, so after a stall the band doesn't rush to catch up.
 fn play() {
   while tasks.sleep(shared_state.read(Shared, hall => hall.beat_length())) is :woke {
-    shared_state.change(Shared, (hall, tx) => hall.play_beat(edit tx))
+    shared_state.change(Shared, (hall, tx) => hall.play_beat(edit tx, Clock.monotonic()))
   }
 }

@@ -136,3 +136,75 @@ test "the card and the list of dances show what the band is playing" with scenar
     expect send("Ann", "dances").starts_with("Playing:   \"The Puffins' Reel\", a 32-bar reel")
   })
 }
+
+// Brings a couple onto the floor as ones, and returns as "Come Away In" is announced.
+fn start_dancing() {
+  for name in ["Ann", "Bob"] {
+    enter(name)
+    _ = send(name, "join")
+  }
+
+  _ = hear("Bob", "You're R1")
+  _ = hear("Ann", "You're L1")
+}
+
+test "answers are judged against the beat" with scenarios {
+  with_server(() => {
+    start_dancing()
+    expect send("Ann", "o") == "Wait for the next call.\n"
+    expect hear("Ann", ">>") == ">> circle left 4 keep  [o]\n"
+    expect send("Ann", "o") == "Wait for it!\n"
+    expect hear("Ann", "NOW") == "   2\n   1\n   NOW\n"
+    expect send("Ann", "o") == "On the beat! +3 (score 3, 1 in a row)\n"
+    expect send("Bob", "circle").ends_with("On the beat! +3 (score 3, 1 in a row)\n")
+
+    _ = hear("Ann", "   1")
+    wait(300ms)
+    expect send("Ann", "O") == "A bit early. +2 hand in hand (score 5, 2 in a row)\n"
+    expect hear("Bob", "Missed").ends_with("   NOW\nMissed that one!\n")
+
+    _ = hear("Ann", "[s]\n   2\n   1\n   NOW")
+    wait(400ms)
+    expect send("Ann", "s") == "A bit late. +1 (score 6, 3 in a row)\n"
+    expect send("Ann", "scores").lines()
+      == ["  1. Ann          6 points, best run 3", "  2. Bob          3 points, best run 1"]
+  })
+}
+
+test "a flood of answers scores once, and never on the beat" with scenarios {
+  with_server(() => {
+    start_dancing()
+    _ = hear("Ann", ">>")
+    var replies = ""
+    for _ in 0..30 { replies.add(send("Ann", "o\no\no")) }
+    expect replies.count("+") == 1 and replies.contains("A bit early. +1")
+  })
+}
+
+test "those who are waiting can practice, and those who are sitting hear no calls" with scenarios {
+  with_server(() => {
+    enter("Ann")
+    enter("Bob")
+    _ = send("Ann", "join")
+    _ = hear("Ann", "NOW")
+    expect send("Bob", "o") == "There's no call for you to answer just now.\n"
+    expect send("Ann", "o") == "On the beat! (practice)\n"
+
+    _ = hear("Ann", "You're")
+    _ = hear("Ann", "   1")
+    _ = send("Ann", "sit")
+    expect send("Ann", "o") == "There's no call for you to answer just now.\n"
+    expect hear("Ann", "==").lines().size == 1
+    expect send("Ann", "scores").count(" 0 points") == 2
+  })
+}
+
+test "a guest who stops reading is dropped, and the band plays on" with scenarios {
+  with_server(() => {
+    start_dancing()
+    _ = write_bytes("Ann", "help\n".repeat(2000), 0s)
+    wait(2m)
+    expect send("Bob", "who").ends_with("Here tonight: Bob\n")
+    _ = hear("Bob", "NOW")
+  })
+}

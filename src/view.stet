@@ -1,4 +1,5 @@
 // Puts the floor and the programme into words and pictures.
+import ./call { Tally }
 import ./chart { Panel }
 import ./dance { Draft }
 import ./figure { Dancer, Who, beats_per_bar, mate }
@@ -103,4 +104,9 @@ pub fn dances(programme: Programme) -> Text {
   for dance in programme.requests { rows.push("Coming up: {billing(dance.card)}") }
   for dance in programme.book { rows.push("Later:     {billing(dance.card)}") }
   rows.join("\n")
+}
+
+pub fn score(rank: Int, name: Str, tally: Tally) -> Text {
+  points = tally.points.with_noun("point", "points")
+  "{"{rank}".pad_start(3)}. {name.pad_end(12)} {points}, best run {tally.best_streak}"
 }
