@@ -198,6 +198,6 @@ fn inside_hand(place: Spot) -> Side {
   if place.x == place.y { :left } else { :right }
 }
 
-fn dancer_on(spots: Spots, place: Spot) -> Dancer {
+pub fn dancer_on(spots: Spots, place: Spot) -> Dancer {
   Dancer.all[spots.find(place) else panic("every figure ends with a dancer on each place")]
 }

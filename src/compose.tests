@@ -1,0 +1,66 @@
+fn drafted(notation: Str) -> Draft {
+  var draft = begin("Ann", "march Test")
+  add(edit draft, notation)
+  draft
+}
+
+fn Draft.notation(self) -> Text { @figures.map(figure => figure.notation()).join("; ") }
+
+test "a draft needs a tune and a title that is safe to show" {
+  expect begin("Ann", "Reel  Màiri's Wedding")
+    == Draft { title: "Màiri's Wedding", composer: "Ann", tune: :reel }
+  words = each("", "polka X", "jig", "jig a\u{1b}[2J", "jig a\rb", "jig a\u{202e}b", "jig a\u{9b}b")
+  expect begin("Ann", words) fails Mistake { .. }
+  expect begin("Ann", "jig {"x".repeat(41)}") fails Mistake { .. }
+}
+
+test "figures can be added, changed and dropped" {
+  var draft = drafted("ones cast; twos swing; circle left")
+  change(edit draft, "2 ones set; twos set")
+  drop(edit draft, "1")
+  drop(edit draft, "")
+  expect draft.notation() == "ones set; twos set"
+}
+
+test "a mistake leaves the draft as it was" {
+  var draft = drafted("circle left; circle right; ones cast; ones set")
+  before = copy draft
+  expect add(
+    edit draft,
+    each("", "twos set; jump", "twos set keep", "twos set; twos set"),
+  ) fails Mistake { .. }
+  expect change(
+    edit draft,
+    each("0 ones set", "5 ones set", "1", "4 ones cast; ones set"),
+  ) fails Mistake { .. }
+  expect drop(edit draft, "-1") fails Mistake { .. }
+  expect draft == before
+}
+
+test "the status says what is left to do" {
+  expect status(drafted("circle left 1"))
+    == "2 of 16 bars, ending L2 L1 over R2 R1. No tangles so far."
+  expect status(drafted("circle left; circle left; circle left; circle left"))
+    .contains("nobody meets")
+  expect status(drafted("circle left; circle left; circle left; ones lead")).contains("It works!")
+}
+
+test "the chart shows each tangle, and says what it is" {
+  draft = drafted("larks cross; partners swing; circle left keep; larks turn")
+  lines = chart_of_draft(draft).lines()
+  expect lines[0] == "+ start -------+  + after 1 -----+  + TANGLE in 2 -+  + after 3 -----+"
+  expect lines.last_items(4) == [
+    "  1. larks cross right",
+    "  2. partners swing: L1 and L2 walk into each other",
+    "  3. circle left 4 keep",
+    "  4. larks turn right: L2's right hand holds two others at once",
+  ]
+  expect chart_of_figure(draft, "2").starts_with("+ bar 3.1 -----+  + bar 3.2 -----+  + bar 4.1")
+}
+
+test "any draft can be charted, within 80 columns" (figures: [Figure]) {
+  draft = Draft { ..begin("Ann", "reel Test"), figures: figures.first_items(8) }
+  expect chart_of_draft(draft).lines().all(line => line.size <= 80)
+  expect status(draft).starts_with("{draft.bars()} of 32 bars")
+  if not figures.is_empty() { expect chart_of_figure(draft, "1").contains("bar 2.2") }
+}
