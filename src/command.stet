@@ -1,44 +1,92 @@
 // Carries out the lines that a guest types.
 import shared_state
+import ./compose { Mistake }
+import ./dance { Draft }
 import ./figure { Step }
 import ./hall { Shared }
 import ./view
 
 pub const help = """
-  Dancing:  join      take a place in the lines      sit       hand it to a stand-in
-            KEY       answer a call, on NOW          scores    who is dancing best
-  Looking:  hall      the two lines                  floor     your set, on this beat
-            card      this dance's figures           dances    what the band will play
-            who       everyone here                  quit      go home
+  Dance:    join       take a place in the lines   sit       hand it to a stand-in
+            KEY        answer a call, on NOW       scores    who is dancing best
+  Look:     hall       the two lines               floor     your set, on this beat
+            card       this dance's figures        dances    what the band will play
+  Compose:  figures    what you can use            compose TUNE TITLE    start anew
+            add FIGURE; FIGURE...                  change N FIGURE       drop [N]
+            draft      list it                     chart [N] draw it, or one figure
+            submit     have it danced next
+  Other:    who        help        quit
   """
 
 pub type Reply = say(Text) | nothing | goodbye
 
-// What a connection keeps for its guest.
-pub data Session { name: Text }
+// What a connection keeps for its guest. Nobody else sees the draft until it's submitted.
+pub data Session { name: Text, draft: Draft? = none }
 
 pub fn Session.run(edit self, line: Str) -> Reply {
+  (first, others) = line.trim().cut(' ')
+  word = first.lower_ascii()
+  rest = (others else "").trim()
+  if word.is_empty() { return :nothing }
+  if word == "quit" { return :goodbye }
+
+  :say(@carry_out(word, rest) catch Mistake(mistake) { mistake.advice })
+}
+
+fn Session.carry_out(edit self, word: Str, rest: Str) -> Text {
   name = @name
-  word = line.trim().lower_ascii()
-  if Step.from_answer(word) is some(step) {
+  if rest.is_empty() and Step.from_answer(word) is some(step) {
     now = Clock.monotonic()
-    return :say(shared_state.change(Shared, (hall, _) => hall.answer(name, step, now)))
+    return shared_state.change(Shared, (hall, _) => hall.answer(name, step, now))
   }
 
-  reply: Text = match word {
-    "" => return :nothing
-    "quit" => return :goodbye
-    "help" => help
+  match word {
     "join" => shared_state.change(Shared, (hall, _) => hall.join(name))
     "sit" => shared_state.change(Shared, (hall, tx) => hall.sit(edit tx, name))
+    "scores" => shared_state.read(Shared, hall => hall.describe_scores(name))
     "hall" => shared_state.read(Shared, hall => view.hall(hall.floor, name))
     "floor" => shared_state.read(Shared, hall => view.set(hall.floor, name))
     "card" => shared_state.read(Shared, hall => view.card(hall.floor.dance.card))
     "dances" => shared_state.read(Shared, hall => view.dances(hall.programme))
-    "scores" => shared_state.read(Shared, hall => hall.describe_scores(name))
     "who" => shared_state.read(Shared, hall => hall.describe_guests())
+    "help" => help
+    "figures" => figure.guide
+    "compose" => {
+      draft = compose.begin(name, rest)
+      @draft = draft
+      "You've begun {view.billing(draft)}. Now add some figures."
+    }
+    "add" => @revise((edit draft) => compose.add(edit draft, rest))
+    "change" => @revise((edit draft) => compose.change(edit draft, rest))
+    "drop" => @revise((edit draft) => compose.drop(edit draft, rest))
+    "draft" => "{view.card(@current_draft())}\n{compose.status(@current_draft())}"
+    "chart" if rest.is_empty() => compose.chart_of_draft(@current_draft())
+    "chart" => compose.chart_of_figure(@current_draft(), rest)
+    "submit" => submit(@current_draft())
     else => "I didn't catch that. Try help."
   }
+}
 
-  :say(reply)
+fn Session.current_draft(self) -> Draft {
+  @draft else fail Mistake { advice: "Start with compose TUNE TITLE, as in: compose reel Flings" }
+}
+
+fn Session.revise(edit self, revision: fn(edit Draft) fails Mistake) -> Text {
+  var draft = @current_draft()
+  revision(edit draft)
+  @draft = draft
+  compose.status(draft)
+}
+
+fn submit(draft: Draft) -> Text {
+  accepted = dance.accept(draft) catch flaw { return "Not accepted: {flaw.explain()}." }
+  ahead = shared_state.change(Shared, (hall, tx) => hall.request(edit tx, accepted)) catch refusal {
+    return match refusal {
+      :one_at_a_time => "You have a dance coming up already. Try again once it has begun."
+      :full => "The band has too many new dances to learn. Try again after the next one."
+    }
+  }
+
+  if ahead == 0 { return "Accepted! Yours is the next dance." }
+  "Accepted! The band has {ahead.with_noun("new dance", "new dances")} to play before yours."
 }

@@ -3,6 +3,7 @@
 import shared_state { SharedState, Table, Tx, Visitor }
 import tasks
 import ./call { Ask, Call, Tally, judge, open_call, warning_beats }
+import ./dance { Dance }
 import ./figure { Step }
 import ./floor { Floor }
 import ./programme { Programme }
@@ -79,6 +80,17 @@ pub fn Hall.sit(edit self, edit tx: Tx, name: Str) -> Text {
     :waiting => "You sit back down."
     :standing_out | :dancing(_, _) => "You sit down, and a stand-in takes your place."
   }
+}
+
+// Puts a new dance on the programme, and returns how many are ahead of it.
+pub fn Hall.request(edit self, edit tx: Tx, dance: Dance) -> Int {
+  ahead = @programme.request(dance)
+  news = "Coming up: {view.billing(dance.card)}"
+  for name in @guests.keys() {
+    if name != dance.card.composer { @tell(edit tx, name, news) }
+  }
+
+  ahead
 }
 
 pub fn Hall.beat_length(self) -> Duration { @floor.dance.card.tune.beat * 100 / @tempo }

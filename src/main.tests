@@ -208,3 +208,63 @@ test "a guest who stops reading is dropped, and the band plays on" with scenario
     _ = hear("Bob", "NOW")
   })
 }
+
+const sound_march = "wheel right; wheel left; neighbors swing; twos lead"
+
+test "a dance is refused until it's mended, and is then the next one called" with scenarios {
+  with_server(() => {
+    enter("Ann")
+    enter("Bob")
+    expect send("Ann", "submit").starts_with("Start with compose")
+    expect send("Ann", "compose march The Knot").contains("\"The Knot\", a 16-bar march by Ann")
+    expect send("Ann", "add partners turn keep; neighbors turn").contains("tangle in bar 5")
+    expect send("Ann", "chart").contains("TANGLE in 2") and send("Ann", "chart 2").contains("!")
+    expect send("Ann", "submit")
+      == "Not accepted: there's a tangle in bar 5: L1's right hand holds two others at once.\n"
+
+    _ = send("Ann", "change 1 partners turn")
+    expect send("Ann", "submit") == "Not accepted: it takes 8 bars, and a march has 16.\n"
+    _ = send("Ann", "add circle left; circle right")
+    expect send("Ann", "submit").starts_with("Not accepted: everyone ends where they began")
+    _ = send("Ann", "drop\nadd ones cast")
+    expect send("Ann", "draft").ends_with("It works! Type submit to have it danced.\n")
+    expect send("Ann", "submit") == "Accepted! Yours is the next dance.\n"
+    expect send("Ann", "submit").starts_with("You have a dance coming up already.")
+
+    // Changing the draft, or going home, doesn't touch what was accepted.
+    _ = send("Ann", "drop 1\nquit")
+    expect send("Bob", "join").starts_with("Coming up: \"The Knot\"")
+    expect hear("Bob", "You're").contains("== \"The Knot\", a 16-bar march by Ann ==")
+    expect hear("Bob", ">>") == ">> partners turn right  [t]\n"
+  })
+}
+
+test "composers who submit at once each get their own turn" with scenarios {
+  with_server(() => {
+    names = ["Ann", "Bob", "Cam"]
+    for name in names {
+      enter(name)
+      _ = send(name, "compose march Mine\nadd {sound_march}")
+    }
+
+    replies = simulate(only: [], () => tasks.map(names, name => send(name, "submit"))).join("")
+    for turn in ["the next dance", "1 new dance to", "2 new dances to"] {
+      expect replies.count(turn) == 1
+    }
+
+    expect send("Ann", "dances").count("\"Mine\"") == 3
+  })
+}
+
+type Word = add | change | drop | chart | compose | submit | draft | join | sit | floor | hall | o
+
+test "no line stops the band or ends the connection" (lines: [(Word, Text)]) with scenarios {
+  with_server(() => {
+    enter("Ann")
+    _ = send("Ann", "compose march Mine\nadd {sound_march}")
+    typed = lines.first_items(20)
+      .map(((word, rest)) => { "{word.name} {rest.replace("\n", " ").first_bytes(1000)}" })
+    expect send("Ann", (typed + ["who"]).join("\n")).ends_with("Here tonight: Ann\n")
+    _ = hear("Ann", "==")
+  })
+}
