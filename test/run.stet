@@ -1,0 +1,59 @@
+// Fills the built server with as many dancers as it takes, on real sockets and a real clock. Tests
+// of behavior, races and failures are in src/main.tests.
+import exec
+import net
+import settings
+import unix
+
+const max_guests = 500
+
+// Reads until this text has arrived, and returns all that was read.
+fn hear(client: net.Conn, text: Str) -> Text {
+  var heard = ""
+  while not heard.contains(text) {
+    heard.add((client.next() else panic("the server hung up before it said {text}")).utf8_lossy())
+  }
+
+  heard
+}
+
+fn ask(client: net.Conn, lines: Str, until: Str) -> Text {
+  client.add("{lines}\n".bytes)
+  hear(client, until)
+}
+
+fn main() {
+  program = Env.get("PROGRAM") else panic("PROGRAM isn't set")
+  port = settings.port("PORT") else panic("PORT isn't set")
+  command = exec.any_program(program, ["--listen", "127.0.0.1:{port}", "--tempo", "300"])
+  :started(server) = exec.start(command, exec.Start { output: :pipe, error: :inherit })
+    else panic("the server didn't start")
+  if Exec.stream(server, :output)?.next() is none { panic("the server didn't start") }
+
+  var clients = List<net.Conn>()
+  for number in 0..max_guests {
+    client = net.connect("127.0.0.1", port)
+    _ = ask(client, "P{number}z\njoin", "You'll come in")
+    clients.push(client)
+  }
+
+  _ = hear(net.connect("127.0.0.1", port), "The hall is full.")
+  for client in clients { _ = hear(client, "You're ") }
+  chart = ask(clients[0], "hall\nwho", "Here tonight").cut_text("Here tonight").0
+  lines = chart.cut_text("~ the band ~").1 else panic("there's no chart of the hall")
+  for number in 0..max_guests {
+    if lines.count("P{number}z") != 1 { panic("player {number} doesn't have exactly one place") }
+  }
+
+  // This is the longest draft that there can be, and its chart is the largest.
+  longest = "ones set; ".repeat(15) + "neighbors cross"
+  _ = ask(clients[1], "compose reel Long\nadd {longest}\nchart", " 16. neighbors cross")
+  _ = ask(clients[1], "submit", "Accepted!")
+  for client in clients { _ = hear(client, "== \"Long\", a 32-bar reel by P1z ==") }
+
+  // On Windows, :term is a kill.
+  stopped = exec.stop(server, :term, 10s)
+  if stopped is not :exited(0) and Process.system() is not :windows {
+    panic("the server didn't stop cleanly")
+  }
+}
