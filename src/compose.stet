@@ -81,13 +81,13 @@ pub fn status(draft: Draft) -> Text {
   advice = match find_flaw(draft, frames) {
     none => "It works! Type submit to have it danced."
     some(:wrong_length(_, _)) => "No tangles so far."
-    some(flaw) => "But {flaw.explain()}. Type chart to see."
+    some(flaw) => "But {flaw.explain()}.\nType chart to see."
   }
 
   end = frames.last()?.spots else trace.starting_spots
   standing = trace.starting_spots.map(place => trace.dancer_on(end, place).label)
   places = "{standing[..2].join(" ")} over {standing[2..].join(" ")}"
-  "{draft.bars()} of {draft.tune.bars} bars, ending {places}. {advice}"
+  "{draft.bars()} of {draft.tune.bars} bars, ending {places}.\n{advice}"
 }
 
 // Draws where each figure leaves the dancers, or else the first beat on which it tangles.

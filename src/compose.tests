@@ -39,7 +39,7 @@ test "a mistake leaves the draft as it was" {
 
 test "the status says what is left to do" {
   expect status(drafted("circle left 1"))
-    == "2 of 16 bars, ending L2 L1 over R2 R1. No tangles so far."
+    == "2 of 16 bars, ending L2 L1 over R2 R1.\nNo tangles so far."
   expect status(drafted("circle left; circle left; circle left; circle left"))
     .contains("nobody meets")
   expect status(drafted("circle left; circle left; circle left; ones lead")).contains("It works!")

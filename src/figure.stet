@@ -163,20 +163,20 @@ fn parse_move(words: [Str]) -> Move? {
 fn parse_places(word: Str) -> Places? { Places.of(try word.parse_digits(10)) }
 
 pub const guide = """
-  A set is four dancers. It starts as below, and has to end with the couples changed over.
-      L1  R1      the ones, who travel down the hall      (the band is up here)
-      L2  R2      the twos, who travel up it
-  FIGURE                   BARS    HANDS   WHAT IT DOES
-  circle left|right [1-4]  2 or 4  both    all go round 1 or 2 places (2 bars), 3 or 4 (4 bars)
-  wheel left|right [1-4]   2 or 4  one     the same, with that hand across the middle
-  WHO cross [left|right]   2       one     the two change places
-  WHO set                  2       none    a step to each side, on the spot
-  WHO turn [left|right]    4       one     once round, back to places
-  WHO swing                4       both    twice round, back to places
-  WHO dosido               4       none    back to back, back to places
-  WHO cast                 4       none    along the outside, as the others come up the inside
-  WHO lead                 4       nearer  along the inside, as the others come up the outside
-  WHO is partners or neighbors (everyone dances), or one pair: ones, twos, larks, robins,
-  firsts (the corners L1 and R2) or seconds (R1 and L2).
-  End a figure with "keep" to hold on through the next one, for a bonus to those who dance it.
+  A set is two couples, each a lark and a robin. With the band at the top:
+      L1  R1    is how a dance starts,    L2  R2    is how it must end, so that
+      L2  R2    and                       L1  R1    the ones go down the hall.
+  FIGURE                   BARS  HANDS   WHAT IT DOES
+  circle left|right [1-4]  2, 4  both    all go round that many places: 1 or 2
+  wheel left|right [1-4]   2, 4  one       in 2 bars, and 3 or 4 (all) in 4 bars
+  WHO cross [left|right]   2     one     the two change places
+  WHO set                  2     none    a step to each side, on the spot
+  WHO turn [left|right]    4     one     once round, back to places
+  WHO swing                4     both    twice round, back to places
+  WHO dosido               4     none    back to back, back to places
+  WHO cast                 4     none    rows change over, WHO on the outside
+  WHO lead                 4     nearer  rows change over, WHO on the inside
+  WHO is partners or neighbors (everyone dances), or one pair: ones, twos,
+  larks, robins, firsts (the corners L1 and R2) or seconds (R1 and L2).
+  End a figure with "keep" to hold on through the next, which earns a bonus.
   """

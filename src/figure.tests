@@ -25,3 +25,4 @@ test "pairs are mutual" {
 }
 
 expect Set.of(Step.all.map(step => step.key)).size == Step.all.size
+expect guide.lines().all(line => line.size <= 80)

@@ -60,7 +60,7 @@ pub fn Hall.describe_guests(self) -> Text { "Here tonight: {@guests.keys().sorte
 pub fn Hall.join(edit self, name: Str) -> Text {
   if not @floor.arrive(name) { return "You've joined already." }
   wait = @beat_length() * (@floor.dance.frames.size - @floor.beat)
-  "You'll come in at an end of the lines in about {wait.ms().ceil_div(1000)} s. "
+  "You'll come in at an end of the lines in about {wait.ms().ceil_div(1000)} s.\n"
     + "Till then, practice: when you're told NOW, enter the [key] from the call."
 }
 
