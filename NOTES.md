@@ -18,3 +18,26 @@
    place until I give it up.
 6. A call scores once at most, and only for the right answer near the beat.
 7. The band plays on, whatever any player sends or fails to read.
+
+## Other rules
+- The hall holds 500 guests, and a line is at most 1,024 bytes. A longer one ends the connection,
+  as does a minute's silence before giving a name, or falling 16 KB or a minute behind in reading.
+- A name is 1 to 12 ASCII letters or digits, in any case. It's free again when its guest goes, and
+  their score and draft go with them.
+- The band vamps for four bars before each time through. The lines change as that begins, so anyone
+  who joins during it waits for the next one.
+- Newcomers pair up in order of arrival. An odd one partners a lone player who is about to dance at
+  an end, or else a stand-in.
+- There are always at least six couples. Beyond that, a set or a couple standing out that is all
+  stand-ins goes home between times through, and the lines close up.
+- A player who misses calls is still carried through the figures, and keeps their place.
+- An answer is a figure's key or its name. It scores 3 within a third of a beat and 1 within a beat,
+  with 1 more if you came into the figure with a kept hand. One that's over a beat early is ignored.
+- A miss, a wrong step or a step that wasn't for you ends your run, but costs no points. Those who
+  only make way for a cast or a lead aren't called.
+- Guests who are sitting or standing out hear no calls.
+- Each dance is played twice running, but one from the band's book gives way to a new one after once.
+- A composer may have one dance waiting, and the band 20. A dance then joins the book, which keeps
+  the 20 that were played most recently, with one for each title and composer.
+- A title has at most 40 printable characters. A draft can't run past the end of its tune, and
+  `compose` throws the old draft away.
