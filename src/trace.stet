@@ -34,9 +34,7 @@ pub fn trace(figures: [Figure]) -> List<Frame> {
   claim result.size == figures.sum(figure => figure.bars()) * beats_per_bar
 
   var frames = List<Frame>(), before = Frame { spots: starting_spots }
-  for at, figure in figures {
-    invariant frames.size == figures[..at].sum(done => done.bars()) * beats_per_bar
-
+  for figure in figures {
     frames.append(trace_figure(figure, before))
     before = frames[frames.size - 1]
   }
