@@ -66,7 +66,8 @@ accepted, are only tested.
 
 **Proved:**
 - An arrival changes only the waiting list, and a departure only puts a stand-in in that player's
-  place. Nothing else about the lines can change until the tune's last beat is over.
+  place. Nobody's place in the lines can change before the tune's last beat. That the band lets
+  that beat finish is only tested.
 - When the couples progress, each takes the place of the couple that it danced with, and is in a
   set with a different one. That this still holds once stand-ins have gone home and newcomers have
   come in is only tested.
