@@ -17,7 +17,7 @@ pub type Floor {
   claim every method except [start_again] { keeps_places(old self, self) }
 
 // It's the same dance, in the same sets, and every place has the same dancer or else a stand-in.
-spec fn keeps_places(before: Floor, after: Floor) -> Bool {
+pub spec fn keeps_places(before: Floor, after: Floor) -> Bool {
   identical(after.dance, before.dance)
     and after.lines.is_head_out == before.lines.is_head_out
     and after.lines.couples.size == before.lines.couples.size
@@ -29,11 +29,24 @@ spec fn keeps_places(before: Floor, after: Floor) -> Bool {
     }
 }
 
+// `name` is off the floor, and everything else is as it was.
+pub spec fn only_departs(before: Floor, after: Floor, name: Str) -> Bool {
+  only_replaces(before.lines, after.lines, name)
+    and after.waiting == before.waiting.filter(other => other != name)
+    and after.beat == before.beat
+}
+
+pub spec fn is_one_beat_on(before: Floor, after: Floor) -> Bool {
+  after.beat == before.beat + 1 and identical(after, Floor { ..before, beat: after.beat })
+}
+
 pub fn Floor.new(take dance: Frozen<Dance>) -> Floor { Floor { dance } }
 
 // Puts a player on the list to come in. Returns false if they're on it already, or in the lines.
 pub fn Floor.arrive(edit self, name: Str) -> Bool {
   claim identical(self, Floor { ..old self, waiting: @waiting })
+  claim result == ((old self).part_of(name) is :watching)
+  claim @waiting == if result { old @waiting + [name] } else { old @waiting }
 
   if @part_of(name) is not :watching { return false }
   @waiting.push(name)
@@ -42,17 +55,25 @@ pub fn Floor.arrive(edit self, name: Str) -> Bool {
 
 // A stand-in takes over at once, from the very spot that the player is on.
 pub fn Floor.depart(edit self, name: Str) {
-  claim only_replaces(old @lines, @lines, name) and @beat == old @beat
+  claim only_departs(old self, self, name)
+  claim @part_of(name) is :watching
+  claim every other: Text {
+    other == name or @part_of(other) == (old self).part_of(other)
+  }
 
   @waiting.retain(other => other != name)
   @lines.stand_in_for(name)
 }
 
-pub fn Floor.is_on_last_beat(self) -> Bool { @beat >= @dance.frames.size - 1 }
+pub fn Floor.is_on_last_beat(self) -> Bool {
+  claim result == (@beat + 1 >= @dance.card.tune.bars * beats_per_bar)
+
+  @beat >= @dance.frames.size - 1
+}
 
 pub fn Floor.next_beat(edit self) {
   require not @is_on_last_beat()
-  claim identical(@lines, old @lines)
+  claim is_one_beat_on(old self, self)
 
   @beat += 1
 }

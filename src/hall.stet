@@ -5,7 +5,7 @@ import tasks
 import ./call { Ask, Call, Tally, judge, open_call, warning_beats }
 import ./dance { Dance }
 import ./figure { Step }
-import ./floor { Floor }
+import ./floor { Floor, is_one_beat_on, keeps_places, only_departs }
 import ./programme { Programme }
 import ./view
 
@@ -30,6 +30,18 @@ pub type Hall {
   beat_began: MonotonicTime,
   guests: Table<Text, Guest> = Table(),
 }
+  // Only the band moves anyone. Whatever a guest does, the same dancers or their stand-ins are in
+  // the same places, on the same beat of the same dance.
+  claim every method except [play_beat] {
+    keeps_places(old @floor, @floor)
+      and @floor.beat == old @floor.beat
+      and @beat_began == old @beat_began
+      and @tempo == old @tempo
+  }
+  // Only by sitting or going home does a player lose their place, or their turn to come in.
+  claim every method except [play_beat, sit, exit] {
+    identical(@floor.lines, old @floor.lines) and (old @floor.waiting).is_prefix_of(@floor.waiting)
+  }
 
 pub fn Hall.new(tempo: Tempo, now: MonotonicTime) -> Hall {
   programme = Programme()
@@ -50,6 +62,8 @@ pub fn Hall.enter(edit self, name: Str) -> Bool {
 }
 
 pub fn Hall.exit(edit self, edit tx: Tx, name: Str) {
+  claim only_departs(old @floor, @floor, name)
+
   _ = @sit(edit tx, name)
   @guests.remove(name)
 }
@@ -58,6 +72,9 @@ pub fn Hall.describe_guests(self) -> Text { "Here tonight: {@guests.keys().sorte
 
 // Takes a guest onto the floor, and returns the reply.
 pub fn Hall.join(edit self, name: Str) -> Text {
+  claim @floor.waiting
+    == old @floor.waiting + if (old @floor).part_of(name) is :watching { [name] } else { [] }
+
   if not @floor.arrive(name) { return "You've joined already." }
   wait = @beat_length() * (@floor.dance.frames.size - @floor.beat)
   "You'll come in at an end of the lines in about {wait.ms().ceil_div(1000)} s.\n"
@@ -66,6 +83,8 @@ pub fn Hall.join(edit self, name: Str) -> Text {
 
 // Takes a guest off the floor, and returns the reply.
 pub fn Hall.sit(edit self, edit tx: Tx, name: Str) -> Text {
+  claim only_departs(old @floor, @floor, name)
+
   part = @floor.part_of(name)
   @floor.depart(name)
   @guests.at_to_edit(name).tally.excuse()
@@ -96,6 +115,10 @@ pub fn Hall.request(edit self, edit tx: Tx, dance: Dance) -> Int {
 pub fn Hall.beat_length(self) -> Duration { @floor.dance.card.tune.beat * 100 / @tempo }
 
 pub fn Hall.play_beat(edit self, edit tx: Tx, now: MonotonicTime) {
+  // Until the tune is over, the dance goes on by one beat, and nothing else on the floor changes.
+  claim if not (old @floor).is_on_last_beat() { is_one_beat_on(old @floor, @floor) }
+  claim @beat_began == now and @tempo == old @tempo
+
   @beat_began = now
   if open_call(@floor.dance, @floor.beat)?.start == @floor.beat { @close_call(edit tx) }
 
