@@ -3,7 +3,7 @@ import shared_state
 import ./compose { Mistake }
 import ./dance { Draft }
 import ./figure { Step }
-import ./hall { Shared }
+import ./hall { Hall, Shared }
 import ./view
 
 pub const help = """
@@ -24,6 +24,13 @@ pub type Reply = say(Text) | nothing | goodbye
 pub data Session { name: Text, draft: Draft? = none }
 
 pub fn Session.run(edit self, line: Str) -> Reply {
+  // A guest only acts for themselves.
+  claim before Hall.sit(_, _, name) { name == old @name }
+  claim before Hall.join(_, name) { name == old @name }
+  claim before Hall.answer(_, name, _, _) { name == old @name }
+  claim Hall.exit never called
+  claim @name == old @name
+
   (first, others) = line.trim().cut(' ')
   word = first.lower_ascii()
   rest = (others else "").trim()

@@ -7,8 +7,16 @@ import net
 import shared_state
 import tasks
 import server/listener
-import ./hall { Shared, Tempo }
+import ./floor { Floor }
+import ./hall { Hall, Shared, Tempo }
 import ./talk
+
+// The claims on Hall say what each of its methods may do. These say that no command goes round
+// them, by playing a beat itself or by making a new hall.
+claim never uses Hall.play_beat except [play]
+claim never uses Floor.next_beat except [Hall.play_beat]
+claim never uses Floor.start_again except [Hall.play_beat]
+claim never uses Floor.new except [hall.new]
 
 data Options is cli.Cli {
   listen: net.Address,  // where players connect

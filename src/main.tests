@@ -107,6 +107,28 @@ test "a stand-in takes over in mid-figure from a player who hangs up" with scena
   })
 }
 
+test "every beat lasts its full length, the last one too, whoever comes and goes" with scenarios {
+  with_server(() => {
+    start_dancing()
+    enter("Cam")
+    _ = hear("Cam", "==")
+    began = checkpoint().at
+    length = (8 + 64) * 600  // The intro and a reel, in ms
+    while checkpoint().at - began < length - 300 {
+      enter("Dod")
+      _ = send("Dod", "join\nsit\njoin")
+      close("Dod")
+      wait(150ms)
+    }
+
+    close("Ann")
+    _ = hear("Cam", "==")
+
+    // Even in an empty hall, a scene hears a line up to 1 ms after it's sent.
+    expect (checkpoint().at - began - length).abs() <= 1
+  })
+}
+
 test "players who join and leave at once each end up with one place or none" with scenarios {
   with_server(() => {
     names = ["Ann", "Bob", "Cam", "Dod", "Eve"]
