@@ -1,7 +1,7 @@
 // Decides whether some figures make a dance. Only `accept` can make a Dance, so the band never
 // plays one that hasn't passed.
 import ./figure { Figure, beats_per_bar }
-import ./tangle { Tangle, find_tangle, no_hand_holds_two, nobody_collides }
+import ./tangle { Tangle, find_tangle, has_tangle, is_untangled }
 import ./trace { Frame, Spots, bottom_lark, bottom_robin, top_lark, top_robin }
 
 pub table Tune | bars: Int | beat: Duration {
@@ -20,13 +20,23 @@ pub type Dance { pub readonly card: Draft, pub readonly frames: List<Frame> }
   // It fills its tune exactly.
   claim @card.figures.sum(figure => figure.bars()) == @card.tune.bars
   claim @frames.size == @card.tune.bars * beats_per_bar
-  claim every frame in @frames { no_hand_holds_two(frame) and nobody_collides(frame) }
+  // What's danced is what the card says.
+  claim @frames == trace.trace(@card.figures)
+  claim every frame in @frames { is_untangled(frame) }
   claim @frames.size > 0 and is_ready_to_go_again(@frames[@frames.size - 1])
 
 // Each couple is where the other began, with each dancer in their own line and their hands free.
 spec fn is_ready_to_go_again(frame: Frame) -> Bool {
   start = trace.starting_spots
   frame.holds.size == 0 and every i in 0..4 { frame.spots[i] == start[(i + 2) % 4] }
+}
+
+// The rules for a dance, given the frames of its figures.
+spec fn is_sound(draft: Draft, frames: [Frame]) -> Bool {
+  draft.figures.sum(figure => figure.bars()) == draft.tune.bars
+    and every frame in frames { is_untangled(frame) }
+    and frames.size > 0
+    and is_ready_to_go_again(frames[frames.size - 1])
 }
 
 const progressed_spots: Spots = [bottom_lark, bottom_robin, top_lark, top_robin]
@@ -40,13 +50,9 @@ pub type Flaw =
 
 // Returns the flaw that a composer should mend first, given the frames of the draft's figures.
 pub fn find_flaw(draft: Draft, frames: [Frame]) -> Flaw? {
-  claim if result is none { draft.bars() == draft.tune.bars }
-  claim if result is none {
-    every frame in frames { no_hand_holds_two(frame) and nobody_collides(frame) }
-  }
-
-  claim if result is none {
-    frames.size > 0 and is_ready_to_go_again(frames[frames.size - 1])
+  claim (result is none) == is_sound(draft, frames)
+  claim if result is some(:tangled(beat, tangle)) {
+    0 <= beat < frames.size and has_tangle(frames[beat], tangle)
   }
 
   for beat, frame in frames {
@@ -62,9 +68,9 @@ pub fn find_flaw(draft: Draft, frames: [Frame]) -> Flaw? {
 }
 
 pub fn accept(draft: Draft) -> Dance {
-  claim if succeeds {
-    result.card == draft and result.frames == trace.trace(draft.figures)
-  }
+  // Every sound dance is accepted, and no other.
+  claim succeeds == is_sound(draft, trace.trace(draft.figures))
+  claim if succeeds { result.card == draft }
 
   frames = trace.trace(draft.figures)
   if find_flaw(draft, frames) is some(flaw) { fail flaw }

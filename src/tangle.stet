@@ -13,20 +13,45 @@ spec fn joins(frame: Frame, a: Hand, b: Hand) -> Bool {
   }
 }
 
-pub spec fn no_hand_holds_two(frame: Frame) -> Bool {
-  every hand: Hand, a: Hand, b: Hand {
-    if joins(frame, hand, a) and joins(frame, hand, b) { a == b }
-  }
+spec fn holds_two(frame: Frame, hand: Hand) -> Bool {
+  any a: Hand, b: Hand { a != b and joins(frame, hand, a) and joins(frame, hand, b) }
 }
 
-pub spec fn nobody_collides(frame: Frame) -> Bool {
+spec fn no_hand_holds_two(frame: Frame) -> Bool {
+  every hand: Hand { not holds_two(frame, hand) }
+}
+
+spec fn nobody_collides(frame: Frame) -> Bool {
   every i in 0..4 {
     every j in 0..i { frame.spots[i] != frame.spots[j] }
   }
 }
 
+// Joined hands belong to dancers who are at most 5 spots apart.
+spec fn is_stretched(frame: Frame, hold: Hold) -> Bool {
+  a = frame.spots[Int(hold.first.dancer)]
+  b = frame.spots[Int(hold.second.dancer)]
+  (a.x - b.x) * (a.x - b.x) + (a.y - b.y) * (a.y - b.y) > 25
+}
+
+pub spec fn is_untangled(frame: Frame) -> Bool {
+  no_hand_holds_two(frame)
+    and nobody_collides(frame)
+    and every hold in frame.holds { not is_stretched(frame, hold) }
+}
+
+// The frame really has this tangle.
+pub spec fn has_tangle(frame: Frame, tangle: Tangle) -> Bool {
+  match tangle {
+    :collision(a, b) => a != b and frame.spots[Int(a)] == frame.spots[Int(b)]
+    :hand_holds_two(hand) => holds_two(frame, hand)
+    :out_of_reach(hold) => frame.holds.has(hold) and is_stretched(frame, hold)
+  }
+}
+
 pub fn find_tangle(frame: Frame) -> Tangle? {
-  claim if result is none { no_hand_holds_two(frame) and nobody_collides(frame) }
+  claim (result is none) == is_untangled(frame)
+  claim if result is some(tangle) { has_tangle(frame, tangle) }
 
   if shared_hand(frame) is some(hand) { return :hand_holds_two(hand) }
   if colliding_pair(frame) is some((a, b)) { return :collision(a, b) }
@@ -39,6 +64,7 @@ pub fn find_tangle(frame: Frame) -> Tangle? {
 
 fn shared_hand(frame: Frame) -> Hand? {
   claim if result is none { no_hand_holds_two(frame) }
+  claim if result is some(hand) { holds_two(frame, hand) }
 
   for hold in frame.holds {
     others = frame.holds.filter(other => other != hold)
@@ -51,6 +77,7 @@ fn shared_hand(frame: Frame) -> Hand? {
 
 fn colliding_pair(frame: Frame) -> (Dancer, Dancer)? {
   claim (result is none) == nobody_collides(frame)
+  claim if result is some((a, b)) { has_tangle(frame, :collision(a, b)) }
 
   for i in 0..4 {
     for j in 0..i {

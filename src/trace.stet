@@ -20,7 +20,7 @@ pub const starting_spots: Spots = [top_lark, top_robin, bottom_lark, bottom_robi
 pub data Hand { dancer: Dancer, side: Side }
 
 // Two joined hands. The first belongs to the earlier dancer, so a hold is written in only one way.
-pub data Hold { first: Hand, second: Hand }
+pub data Hold { first: Hand, second: Hand } where Int(first.dancer) < Int(second.dancer)
 
 pub fn Hold.has_hand(self, hand: Hand) -> Bool { @first == hand or @second == hand }
 
