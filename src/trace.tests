@@ -1,3 +1,4 @@
+import arrays
 import ./figure { parse_figures }
 
 // Returns who ends on each place: the top row from left to right, and then the bottom row.
@@ -58,4 +59,100 @@ test "any figures have a frame for each beat, and leave a dancer on each place" 
   frames = trace(figures)
   expect frames.size == figures.sum(figure => figure.beats())
   if frames.last() is some(last) { expect starting_spots.all(place => last.spots.has(place)) }
+}
+
+// A figure's steps depend only on its move and on who stands on which place. There are few enough
+// of those to try them all, so the tests below hold for every figure of every dance.
+fn every_move() -> List<Move> {
+  var moves = List<Move>()
+  for side in Side.all {
+    for places in 1..=4 { moves.append([:circle(side, places), :wheel(side, places)]) }
+    for who in Who.all { moves.append([:cross(who, side), :turn(who, side)]) }
+  }
+
+  for who in Who.all {
+    moves.append([:swing(who), :set(who), :dosido(who), :cast(who), :lead(who)])
+  }
+
+  moves
+}
+
+test "no move is left out of the list" (move: Move) { expect every_move().has(move) }
+
+const clockwise: Spots = [top_lark, top_robin, bottom_robin, bottom_lark]
+
+// Runs a check on the frames of each move, from each of the 24 ways to stand on the places. The
+// first frame is the one before the move begins.
+fn for_every_figure(check: fn(Figure, [Frame])) {
+  for code in 0..256 {
+    spots = arrays.map([1, 4, 16, 64], unit => clockwise[code / unit % 4])
+    if Set.of(spots).size < 4 { continue }
+    for move in every_move() {
+      figure = Figure { move }
+      var frames: List<Frame> = [Frame { spots }]
+      frames.append(trace_figure(figure, Frame { spots }))
+      check(figure, frames)
+    }
+  }
+}
+
+// Where the composer's guide says that a move leaves a dancer.
+fn end_by_the_guide(move: Move, start: Frame, dancer: Dancer) -> Spot {
+  here = start.spot(dancer)
+  corner = clockwise.find(here) else panic("the dancer isn't on a place")
+  match move {
+    :circle(:left, places) | :wheel(:right, places) => clockwise[(corner + places) % 4]
+    :circle(:right, places) | :wheel(:left, places) => clockwise[(corner + 4 - places) % 4]
+    :cross(who, _) => start.spot(mate(who, dancer) else dancer)
+    :turn(_, _) | :swing(_) | :set(_) | :dosido(_) => here
+    :cast(_) | :lead(_) => Spot { x: here.x, y: -here.y }
+  }
+}
+
+test "every figure ends where the guide says, from any places" {
+  for_every_figure(
+    (figure, frames) => for dancer in Dancer.all {
+      expect frames[figure.beats()].spot(dancer) == end_by_the_guide(figure.move, frames[0], dancer)
+    }
+  )
+}
+
+test "every figure takes the hands that the guide says, from just those who are called" {
+  for_every_figure(
+    (figure, frames) => for dancer in Dancer.all {
+      hands = match figure.step() {
+        :circle | :swing => 2
+        :wheel | :cross | :turn | :lead => 1
+        :set | :dosido | :cast => 0
+      }
+
+      for frame in frames[1..figure.beats()] {
+        expect frame.holds.count(
+          hold => dancer == hold.first.dancer or dancer == hold.second.dancer
+        ) == if figure.is_danced_by(dancer) { hands } else { 0 }
+      }
+    }
+  )
+}
+
+test "in every figure, just those who are called or make way move, and nobody leaps" {
+  for_every_figure(
+    (figure, frames) => for dancer in Dancer.all {
+      path = frames.map(frame => frame.spot(dancer))
+      expect path.any(spot => spot != path[0])
+        == (figure.is_danced_by(dancer) or figure.step() is :cast | :lead)
+      for at in 1..path.size {
+        expect (path[at].x - path[at - 1].x).abs() <= 2 and (path[at].y - path[at - 1].y).abs() <= 2
+      }
+    }
+  )
+}
+
+test "in no figure do dancers pass through each other without a collision on some beat" {
+  for_every_figure((_, frames) => if frames.all(frame => Set.of(frame.spots).size == 4) {
+    for at in 1..frames.size {
+      (was, now) = (frames[at - 1].spots, frames[at].spots)
+      expect Set.of([0, 1, 2, 3].map(i => (was[i].x + now[i].x, was[i].y + now[i].y))).size == 4
+    }
+  })
 }
