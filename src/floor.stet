@@ -2,7 +2,7 @@
 // Those three settle where everybody is.
 import ./dance { Dance }
 import ./figure { Dancer, beats_per_bar }
-import ./lines { Lines, only_replaces }
+import ./lines { Lines, has_moved_on, only_replaces }
 import ./trace { Frame }
 
 // The band vamps for four bars before each time through, while the new sets form.
@@ -38,6 +38,11 @@ pub spec fn only_departs(before: Floor, after: Floor, name: Str) -> Bool {
 
 pub spec fn is_one_beat_on(before: Floor, after: Floor) -> Bool {
   after.beat == before.beat + 1 and identical(after, Floor { ..before, beat: after.beat })
+}
+
+// A new time through is about to begin, with the lines moved on.
+pub spec fn has_started_again(before: Floor, after: Floor) -> Bool {
+  has_moved_on(before.lines, after.lines) and after.beat == -intro_beats
 }
 
 pub fn Floor.new(take dance: Frozen<Dance>) -> Floor { Floor { dance } }
@@ -81,6 +86,7 @@ pub fn Floor.next_beat(edit self) {
 // This is the only way to change anyone's place, and it has to wait for the last figure to end.
 pub fn Floor.start_again(edit self, take dance: Frozen<Dance>) {
   proved require @is_on_last_beat()
+  claim has_started_again(old self, self) and identical(@dance, old dance)
 
   @lines.move_on(@waiting)
   @waiting.clear()

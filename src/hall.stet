@@ -5,7 +5,7 @@ import tasks
 import ./call { Ask, Call, Tally, judge, open_call, warning_beats }
 import ./dance { Dance }
 import ./figure { Step }
-import ./floor { Floor, is_one_beat_on, keeps_places, only_departs }
+import ./floor { Floor, has_started_again, is_one_beat_on, keeps_places, only_departs }
 import ./programme { Programme }
 import ./view
 
@@ -117,6 +117,7 @@ pub fn Hall.beat_length(self) -> Duration { @floor.dance.card.tune.beat * 100 / 
 pub fn Hall.play_beat(edit self, edit tx: Tx, now: MonotonicTime) {
   // Until the tune is over, the dance goes on by one beat, and nothing else on the floor changes.
   claim if not (old @floor).is_on_last_beat() { is_one_beat_on(old @floor, @floor) }
+  claim if (old @floor).is_on_last_beat() { has_started_again(old @floor, @floor) }
   claim @beat_began == now and @tempo == old @tempo
 
   @beat_began = now

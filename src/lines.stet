@@ -25,6 +25,12 @@ pub type Lines {
   pub readonly is_head_out: Bool = false,
   next_id: Int,
 }
+  claim @couples.size >= min_couples
+  // No two couples have the same id, so claims can follow a couple by it.
+  claim every couple in @couples { 0 <= couple.id < @next_id }
+  claim every j in 0..@couples.size {
+    every i in 0..j { @couples[i].id != @couples[j].id }
+  }
 
 pub fn Lines.new() -> Lines {
   Lines { couples: List.filled_by(min_couples, id => Couple { id }), next_id: min_couples }
@@ -32,8 +38,21 @@ pub fn Lines.new() -> Lines {
 
 // Returns the position of the other couple in this one's set, or none if it's standing out.
 pub fn Lines.neighbors_of(self, couple: Int) -> Int? {
+  require 0 <= couple < @couples.size
+  claim never panics
+  claim if result is some(other) { 0 <= other < @couples.size and (other - couple).abs() == 1 }
+
+  // Only a couple at an end stands out.
+  claim if result is none { couple == 0 or couple == @couples.size - 1 }
+
   other = if (couple % 2 == 1) == @is_head_out { couple + 1 } else { couple - 1 }
   if 0 <= other < @couples.size { other } else { none }
+}
+
+// No couple is in two sets.
+pub proof fn neighbors_are_mutual(lines: Lines, at: Int) {
+  require 0 <= at < lines.couples.size
+  claim if lines.neighbors_of(at) is some(other) { lines.neighbors_of(other) == at }
 }
 
 pub fn Lines.seat_of(self, name: Str) -> Seat? {
@@ -73,19 +92,62 @@ pub fn Lines.stand_in_for(edit self, name: Str) {
   }
 }
 
-// Gets ready for the next time through the tune.
-pub fn Lines.move_on(edit self, newcomers: [Text]) {
-  @progress()
-  @close_up()
-  @admit(newcomers)
+// The id of the couple that this one is in a set with.
+spec fn neighbors_id(lines: Lines, at: Int) -> Int? {
+  if 0 <= at < lines.couples.size and lines.neighbors_of(at) is some(other) {
+    lines.couples[other].id
+  } else {
+    none
+  }
+}
+
+// No couple is in a set with the couple that it has just danced with, or stands out twice running.
+spec fn has_new_neighbors(before: Lines, after: Lines) -> Bool {
+  every from, was in before.couples {
+    every to, now in after.couples {
+      if now.id == was.id { neighbors_id(after, to) != neighbors_id(before, from) }
+    }
+  }
 }
 
 // Where the couple that is now at `at` stood before the lines progressed, and the other way round.
 spec fn changed_with(before: Lines, at: Int) -> Int { before.neighbors_of(at) else at }
 
+// The couples that stay are in the order that the dance left them in.
+spec fn is_in_danced_order(before: Lines, after: Lines) -> Bool {
+  every a, upper in before.couples {
+    every b, lower in before.couples {
+      if changed_with(before, a) < changed_with(before, b) { is_above(after, upper.id, lower.id) }
+    }
+  }
+}
+
+// If both of these couples are in the lines, the first is nearer the band.
+spec fn is_above(lines: Lines, upper_id: Int, lower_id: Int) -> Bool {
+  every i, upper in lines.couples {
+    every j, lower in lines.couples {
+      if upper.id == upper_id and lower.id == lower_id { i < j }
+    }
+  }
+}
+
+pub spec fn has_moved_on(before: Lines, after: Lines) -> Bool {
+  has_new_neighbors(before, after) and is_in_danced_order(before, after)
+}
+
+// Gets ready for the next time through the tune.
+pub fn Lines.move_on(edit self, newcomers: [Text]) {
+  claim has_moved_on(old self, self)
+
+  @progress()
+  @close_up()
+  @admit(newcomers)
+}
+
 // Records what the dance has done, and forms the new sets.
 fn Lines.progress(edit self) {
-  claim @couples.size == old @couples.size
+  claim @couples.size == old @couples.size and @next_id == old @next_id
+  claim has_new_neighbors(old self, self)
   claim every at, couple in @couples { couple == (old @couples)[changed_with(old self, at)] }
 
   // No couple is in a set with the couple that it has just danced with.
@@ -99,11 +161,26 @@ fn Lines.progress(edit self) {
   @is_head_out = not @is_head_out
 }
 
+// Each couple that's left is as it was, in the same order, and in a set with the same couple.
+spec fn keeps_sets(before: Lines, after: Lines) -> Bool {
+  after.couples.all(now => before.couples.has(now)) and every from, was in before.couples {
+    every to, now in after.couples {
+      if now.id == was.id { neighbors_id(after, to) == neighbors_id(before, from) }
+    } and every above in before.couples[..from] { is_above(after, above.id, was.id) }
+  }
+}
+
 // Sends home each set, or couple standing out, that is all stand-ins. That changes nobody's
 // neighbors, and it stops the lines from growing without end as players come and go.
 fn Lines.close_up(edit self) {
+  claim keeps_sets(old self, self) and @next_id == old @next_id
+
   var end = @couples.size
   while end > 0 {
+    invariant 0 <= end <= @couples.size
+    invariant end == 0 or end == @couples.size or (end % 2 == 1) == @is_head_out
+    invariant keeps_sets(old self, self) and @next_id == old @next_id
+
     start = @neighbors_of(end - 1) else end - 1
     is_spare = not @couples[start..end].any(couple => couple.has_players())
     if is_spare and @couples.size - (end - start) >= min_couples {
@@ -115,8 +192,26 @@ fn Lines.close_up(edit self) {
   }
 }
 
+// The couples of `before` are side by side in the same sets, below any one that has come in at the
+// head. The couples at either side of them are new.
+spec fn only_adds_at_ends(before: Lines, after: Lines) -> Bool {
+  head = Int(before.is_head_out) - Int(after.is_head_out)
+  head >= 0
+    and after.couples.size >= head + before.couples.size
+    and after.next_id >= before.next_id
+    and every at, now in after.couples {
+      if head <= at < head + before.couples.size {
+        now.id == before.couples[at - head].id
+      } else {
+        now.id >= before.next_id
+      }
+    }
+}
+
 // Newcomers come in at the ends, in such a way that they all dance at once.
 fn Lines.admit(edit self, newcomers: [Text]) {
+  claim only_adds_at_ends(old self, self)
+
   var rest = newcomers
   for end in [0, @couples.size - 1] {
     if rest.size % 2 == 1 and @offer_partner(end, rest[rest.size - 1]) {
