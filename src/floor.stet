@@ -2,7 +2,7 @@
 // Those three settle where everybody is.
 import ./dance { Dance }
 import ./figure { Dancer, beats_per_bar }
-import ./lines { Lines, has_moved_on, only_replaces }
+import ./lines { Lines, has_moved_on, only_replaces, places_of }
 import ./trace { Frame }
 
 // The band vamps for four bars before each time through, while the new sets form.
@@ -14,6 +14,10 @@ pub type Floor {
   pub readonly beat: Int = -intro_beats,  // The tune begins on beat 0.
   pub readonly waiting: List<Text> = [],  // Those who will come in the next time it begins.
 }
+  // Nobody has two places, or has one and is waiting for another.
+  claim every name: Text {
+    places_of(@lines.couples, name) + @waiting.count_of(name) <= 1
+  }
   claim every method except [start_again] { keeps_places(old self, self) }
 
 // It's the same dance, in the same sets, and every place has the same dancer or else a stand-in.
@@ -42,7 +46,9 @@ pub spec fn is_one_beat_on(before: Floor, after: Floor) -> Bool {
 
 // A new time through is about to begin, with the lines moved on.
 pub spec fn has_started_again(before: Floor, after: Floor) -> Bool {
-  has_moved_on(before.lines, after.lines) and after.beat == -intro_beats
+  has_moved_on(before.lines, after.lines, before.waiting)
+    and after.waiting.size == 0
+    and after.beat == -intro_beats
 }
 
 pub fn Floor.new(take dance: Frozen<Dance>) -> Floor { Floor { dance } }

@@ -85,6 +85,7 @@ pub spec fn only_replaces(before: Lines, after: Lines, name: Str) -> Bool {
 
 pub fn Lines.stand_in_for(edit self, name: Str) {
   claim only_replaces(old self, self, name)
+  claim every other: Text { places_of(@couples, other) <= places_of(old @couples, other) }
 
   for edit couple in @couples {
     if couple.lark == name { couple.lark = none }
@@ -131,13 +132,41 @@ spec fn is_above(lines: Lines, upper_id: Int, lower_id: Int) -> Bool {
   }
 }
 
-pub spec fn has_moved_on(before: Lines, after: Lines) -> Bool {
-  has_new_neighbors(before, after) and is_in_danced_order(before, after)
+// It's the same couple, and any player that it had is still in their role.
+spec fn carries_on(was: Couple, now: Couple) -> Bool {
+  now.id == was.id
+    and (was.lark is none or now.lark == was.lark)
+    and (was.robin is none or now.robin == was.robin)
+}
+
+spec fn keeps_players(before: Lines, after: Lines) -> Bool {
+  every was in before.couples {
+    (was.lark is none and was.robin is none) or any now in after.couples { carries_on(was, now) }
+  }
+}
+
+// How many places this player has.
+pub spec fn places_of(couples: [Couple], name: Str) -> Int {
+  couples.count(couple => couple.lark == name) + couples.count(couple => couple.robin == name)
+}
+
+// Each newcomer has one more place, and nobody else has gained or lost one.
+spec fn seats_just(before: Lines, after: Lines, newcomers: [Text]) -> Bool {
+  every name: Text {
+    places_of(after.couples, name) == places_of(before.couples, name) + newcomers.count_of(name)
+  }
+}
+
+pub spec fn has_moved_on(before: Lines, after: Lines, newcomers: [Text]) -> Bool {
+  has_new_neighbors(before, after)
+    and is_in_danced_order(before, after)
+    and keeps_players(before, after)
+    and seats_just(before, after, newcomers)
 }
 
 // Gets ready for the next time through the tune.
 pub fn Lines.move_on(edit self, newcomers: [Text]) {
-  claim has_moved_on(old self, self)
+  claim has_moved_on(old self, self, newcomers)
 
   @progress()
   @close_up()
@@ -147,7 +176,8 @@ pub fn Lines.move_on(edit self, newcomers: [Text]) {
 // Records what the dance has done, and forms the new sets.
 fn Lines.progress(edit self) {
   claim @couples.size == old @couples.size and @next_id == old @next_id
-  claim has_new_neighbors(old self, self)
+  claim has_new_neighbors(old self, self) and keeps_players(old self, self)
+  claim seats_just(old self, self, [])
   claim every at, couple in @couples { couple == (old @couples)[changed_with(old self, at)] }
 
   // No couple is in a set with the couple that it has just danced with.
@@ -159,6 +189,37 @@ fn Lines.progress(edit self) {
 
   @couples = List.filled_by(@couples.size, at => @couples[@neighbors_of(at) else at])
   @is_head_out = not @is_head_out
+  prove seats_just(old self, self, []) by {
+    prove every name: Text { places_of(@couples, name) == places_of(old @couples, name) } by {
+      changing_keeps_places(old self, @couples, name, @couples.size)
+    }
+  }
+}
+
+// Cutting the lines here splits no set.
+spec fn is_between_sets(lines: Lines, at: Int) -> Bool {
+  0 <= at <= lines.couples.size
+    and (at == 0 or at == lines.couples.size or (at % 2 == 1) == lines.is_head_out)
+}
+
+// Changing over within each set seats the same players, taking one set at a time up to `end`.
+proof fn changing_keeps_places(before: Lines, after: [Couple], name: Str, end: Int) {
+  require after.size == before.couples.size and is_between_sets(before, end)
+  require every at, couple in after { couple == before.couples[changed_with(before, at)] }
+  claim places_of(after[..end], name) == places_of(before.couples[..end], name)
+  decreases end
+
+  if end > 0 {
+    start = changed_with(before, end - 1)
+    changing_keeps_places(before, after, name, start)
+    if start < end - 1 {
+      prove after[..end] == after[..start] + [after[start], after[end - 1]]
+      prove before.couples[..end] == before.couples[..start] + [after[end - 1], after[start]]
+    } else {
+      prove after[..end] == after[..start] + [after[start]]
+      prove before.couples[..end] == before.couples[..start] + [after[start]]
+    }
+  }
 }
 
 // Each couple that's left is as it was, in the same order, and in a set with the same couple.
@@ -174,12 +235,13 @@ spec fn keeps_sets(before: Lines, after: Lines) -> Bool {
 // neighbors, and it stops the lines from growing without end as players come and go.
 fn Lines.close_up(edit self) {
   claim keeps_sets(old self, self) and @next_id == old @next_id
+  claim keeps_players(old self, self) and seats_just(old self, self, [])
 
   var end = @couples.size
   while end > 0 {
-    invariant 0 <= end <= @couples.size
-    invariant end == 0 or end == @couples.size or (end % 2 == 1) == @is_head_out
+    invariant is_between_sets(self, end)
     invariant keeps_sets(old self, self) and @next_id == old @next_id
+    invariant keeps_players(old self, self) and seats_just(old self, self, [])
 
     start = @neighbors_of(end - 1) else end - 1
     is_spare = not @couples[start..end].any(couple => couple.has_players())
@@ -201,7 +263,7 @@ spec fn only_adds_at_ends(before: Lines, after: Lines) -> Bool {
     and after.next_id >= before.next_id
     and every at, now in after.couples {
       if head <= at < head + before.couples.size {
-        now.id == before.couples[at - head].id
+        carries_on(before.couples[at - head], now)
       } else {
         now.id >= before.next_id
       }
@@ -211,27 +273,46 @@ spec fn only_adds_at_ends(before: Lines, after: Lines) -> Bool {
 // Newcomers come in at the ends, in such a way that they all dance at once.
 fn Lines.admit(edit self, newcomers: [Text]) {
   claim only_adds_at_ends(old self, self)
+  claim keeps_players(old self, self)
+  claim seats_just(old self, self, newcomers)
 
   var rest = newcomers
   for end in [0, @couples.size - 1] {
+    invariant rest.is_prefix_of(newcomers)
+    invariant every name: Text {
+      places_of(@couples, name) + rest.count_of(name)
+        == places_of(old @couples, name) + newcomers.count_of(name)
+    }
+
     if rest.size % 2 == 1 and @offer_partner(end, rest[rest.size - 1]) {
       rest = rest[..rest.size - 1]
     }
   }
 
-  var pairs = rest.chunks(2).list()
-  if @is_head_out and pairs.pop() is some(pair) {
-    @couples.insert(0, @new_couple(pair))
+  if @is_head_out and not rest.is_empty() {
+    last_pair = (rest.size - 1) / 2 * 2
+    @couples.insert(0, @new_couple(rest[last_pair..]))
     @is_head_out = false
+    rest = rest[..last_pair]
   }
 
-  if pairs.is_empty() { return }
+  if rest.is_empty() { return }
 
   // If a stand-in couple has to make up the sets, it goes first, so that the last of the newcomers
   // are at the very foot, with the whole hall ahead of them.
   is_foot_out = @neighbors_of(@couples.size - 1) is none
-  if is_foot_out == (pairs.size % 2 == 0) { @couples.push(@new_couple([])) }
-  for pair in pairs { @couples.push(@new_couple(pair)) }
+  if is_foot_out == (rest.size.ceil_div(2) % 2 == 0) { @couples.push(@new_couple([])) }
+  while not rest.is_empty() {
+    invariant only_adds_at_ends(old self, self)
+    invariant every name: Text {
+      places_of(@couples, name) + rest.count_of(name)
+        == places_of(old @couples, name) + newcomers.count_of(name)
+    }
+
+    pair = rest.first_items(2)
+    @couples.push(@new_couple(pair))
+    rest = rest[pair.size..]
+  }
 }
 
 // Gives a newcomer a stand-in's place in this couple, if that's beside a player who's about to
@@ -249,6 +330,9 @@ fn Lines.offer_partner(edit self, at: Int, name: Str) -> Bool {
 }
 
 fn Lines.new_couple(edit self, names: [Text]) -> Couple {
+  require names.size <= 2
+  claim every name: Text { places_of([result], name) == names.count_of(name) }
+
   @next_id += 1
   Couple { id: @next_id - 1, lark: names.get(0), robin: names.get(1) }
 }
