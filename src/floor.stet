@@ -93,6 +93,10 @@ pub fn Floor.next_beat(edit self) {
 pub fn Floor.start_again(edit self, take dance: Frozen<Dance>) {
   proved require @is_on_last_beat()
   claim has_started_again(old self, self) and identical(@dance, old dance)
+  claim every name in old @waiting { @part_of(name) is :dancing(_, _) }
+  claim every name: Text {
+    (@part_of(name) is :watching) == ((old self).part_of(name) is :watching)
+  }
 
   @lines.move_on(@waiting)
   @waiting.clear()

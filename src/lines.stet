@@ -157,11 +157,32 @@ spec fn seats_just(before: Lines, after: Lines, newcomers: [Text]) -> Bool {
   }
 }
 
+// Only new couples, if any, stand between this couple and one end of the lines.
+spec fn is_at_an_end(before: Lines, after: Lines, at: Int) -> Bool {
+  every i, couple in after.couples { i >= at or couple.id >= before.next_id }
+    or every i, couple in after.couples { i <= at or couple.id >= before.next_id }
+}
+
+spec fn has_newcomer(before: Lines, couple: Couple) -> Bool {
+  (couple.lark is some(lark) and places_of(before.couples, lark) == 0)
+    or (couple.robin is some(robin) and places_of(before.couples, robin) == 0)
+}
+
+// Anyone who had no place before is at an end of the lines, and dances at once.
+spec fn brings_in_at_ends(before: Lines, after: Lines) -> Bool {
+  every at, couple in after.couples {
+    if has_newcomer(before, couple) {
+      is_at_an_end(before, after, at) and after.neighbors_of(at) is not none
+    }
+  }
+}
+
 pub spec fn has_moved_on(before: Lines, after: Lines, newcomers: [Text]) -> Bool {
   has_new_neighbors(before, after)
     and is_in_danced_order(before, after)
     and keeps_players(before, after)
     and seats_just(before, after, newcomers)
+    and brings_in_at_ends(before, after)
 }
 
 // Gets ready for the next time through the tune.
@@ -275,10 +296,12 @@ fn Lines.admit(edit self, newcomers: [Text]) {
   claim only_adds_at_ends(old self, self)
   claim keeps_players(old self, self)
   claim seats_just(old self, self, newcomers)
+  claim brings_in_at_ends(old self, self)
 
   var rest = newcomers
   for end in [0, @couples.size - 1] {
     invariant rest.is_prefix_of(newcomers)
+    invariant brings_in_at_ends(old self, self)
     invariant every name: Text {
       places_of(@couples, name) + rest.count_of(name)
         == places_of(old @couples, name) + newcomers.count_of(name)
@@ -304,6 +327,11 @@ fn Lines.admit(edit self, newcomers: [Text]) {
   if is_foot_out == (rest.size.ceil_div(2) % 2 == 0) { @couples.push(@new_couple([])) }
   while not rest.is_empty() {
     invariant only_adds_at_ends(old self, self)
+    invariant not @is_head_out and (@couples.size + rest.size.ceil_div(2)) % 2 == 0
+    invariant every at, couple in @couples {
+      if has_newcomer(old self, couple) { is_at_an_end(old self, self, at) }
+    }
+
     invariant every name: Text {
       places_of(@couples, name) + rest.count_of(name)
         == places_of(old @couples, name) + newcomers.count_of(name)
