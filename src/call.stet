@@ -1,6 +1,6 @@
 // The caller's calls, and how an answer to one is judged.
 import ./dance { Dance }
-import ./figure { Dancer, Figure, Step }
+import ./figure { Dancer, Figure, Step, beats_per_bar }
 
 // A call comes this many beats before its figure, and is open until one beat into it. The shortest
 // figure has four beats, so only one call is ever open.
@@ -9,7 +9,31 @@ pub const warning_beats = 3
 // `start` is the beat of the tune that the figure begins on.
 pub data Call { figure: Figure, start: Int }
 
+spec fn start_of(dance: Dance, at: Int) -> Int {
+  dance.card.figures.first_items(max(at, 0)).sum(figure => figure.bars()) * beats_per_bar
+}
+
+spec fn is_call_for(call: Call?, dance: Dance, at: Int) -> Bool {
+  call is some(open)
+    and dance.card.figures.get(at) == open.figure
+    and open.start == start_of(dance, at)
+}
+
 pub fn open_call(dance: Dance, beat: Int) -> Call? {
+  claim never panics
+
+  // Each figure's call is open for its own four beats, and there are no other calls.
+  claim every at in 0..dance.card.figures.size {
+    if 0 <= start_of(dance, at) - beat <= warning_beats { is_call_for(result, dance, at) }
+  }
+
+  claim if result is some(call) {
+    0 <= call.start - beat <= warning_beats
+      and any at in 0..dance.card.figures.size { is_call_for(call, dance, at) }
+  }
+
+  claim if result is some(call) { 0 <= call.start < dance.frames.size - 1 }
+
   var start = 0
   for figure in dance.card.figures {
     if start - warning_beats <= beat <= start { return Call { figure, start } }
@@ -17,6 +41,13 @@ pub fn open_call(dance: Dance, beat: Int) -> Call? {
   }
 
   none
+}
+
+// A call stays open until its figure has begun.
+pub proof fn call_stays_open(dance: Dance, beat: Int) {
+  claim if open_call(dance, beat) is some(call) and beat < call.start {
+    open_call(dance, beat + 1) == call
+  }
 }
 
 // What the caller says on this beat.
@@ -65,7 +96,7 @@ pub type Tally {
   pub readonly points: Int = 0,
   pub readonly streak: Int = 0,
   pub readonly best_streak: Int = 0,
-  ask: Ask? = none,
+  pub readonly ask: Ask? = none,
 }
   claim every method except [answer] { @points == old @points }
 

@@ -2,7 +2,7 @@
 // hall stays as it was and the other connections carry on.
 import shared_state { SharedState, Table, Tx, Visitor }
 import tasks
-import ./call { Ask, Call, Tally, judge, open_call, warning_beats }
+import ./call { Ask, Call, Tally, call_stays_open, judge, open_call, warning_beats }
 import ./dance { Dance }
 import ./figure { Step }
 import ./floor { Floor, has_started_again, is_one_beat_on, keeps_places, only_departs }
@@ -42,6 +42,51 @@ pub type Hall {
   claim every method except [play_beat, sit, exit] {
     identical(@floor.lines, old @floor.lines) and (old @floor.waiting).is_prefix_of(@floor.waiting)
   }
+  // Nobody can score with any step but their own, in the figure that's being called.
+  claim every name: Text {
+    step_owed(self, name) is none or step_owed(self, name) == step_for(@floor, name)
+  }
+  // Points only come from answers, and only the caller asks for those.
+  claim every method except [answer, exit] {
+    every name: Text { points_of(self, name) == points_of(old self, name) }
+  }
+  claim every method except [play_beat, speak] {
+    every name: Text { not is_asked_anew(old self, self, name) }
+  }
+
+spec fn points_of(hall: Hall, name: Str) -> Int { hall.guests.get(name)?.tally.points else 0 }
+
+spec fn is_asked_anew(before: Hall, after: Hall, name: Str) -> Bool {
+  step_owed(after, name) is not none and step_owed(after, name) != step_owed(before, name)
+}
+
+// The step that the open call has for this guest, if they're in a set and it names them.
+spec fn step_for(floor: Floor, name: Str) -> Step? {
+  call = try open_call(floor.dance, floor.beat)
+  if floor.part_of(name) is :dancing(_, dancer) and call.figure.is_danced_by(dancer) {
+    call.figure.step()
+  } else {
+    none
+  }
+}
+
+// The step that this guest can still score with.
+spec fn step_owed(hall: Hall, name: Str) -> Step? {
+  if hall.guests.get(name)?.tally.ask is some(:step(step, _)) { step } else { none }
+}
+
+// A call is first made on this beat.
+spec fn is_calling(floor: Floor) -> Bool {
+  open_call(floor.dance, floor.beat) is some(call) and floor.beat == call.start - warning_beats
+}
+
+// The figure that's being called begins within one beat of `now`.
+spec fn is_near_the_beat(hall: Hall, now: MonotonicTime) -> Bool {
+  call = open_call(hall.floor.dance, hall.floor.beat) else return false
+  beat = hall.floor.dance.card.tune.beat * 100 / hall.tempo
+  beats_to_go = call.start - hall.floor.beat
+  beat * (beats_to_go - 1) <= now - hall.beat_began <= beat * (beats_to_go + 1)
+}
 
 pub fn Hall.new(tempo: Tempo, now: MonotonicTime) -> Hall {
   programme = Programme()
@@ -63,9 +108,19 @@ pub fn Hall.enter(edit self, name: Str) -> Bool {
 
 pub fn Hall.exit(edit self, edit tx: Tx, name: Str) {
   claim only_departs(old @floor, @floor, name)
+  claim not @guests.has(name)
+  claim every other: Text {
+    other == name or points_of(self, other) == points_of(old self, other)
+  }
 
   _ = @sit(edit tx, name)
   @guests.remove(name)
+}
+
+fn Hall.guest_names(self) -> List<Text> {
+  claim every name: Text { result.has(name) == @guests.has(name) }
+
+  @guests.keys()
 }
 
 pub fn Hall.describe_guests(self) -> Text { "Here tonight: {@guests.keys().sorted().join(", ")}" }
@@ -120,9 +175,19 @@ pub fn Hall.play_beat(edit self, edit tx: Tx, now: MonotonicTime) {
   claim if (old @floor).is_on_last_beat() { has_started_again(old @floor, @floor) }
   claim @beat_began == now and @tempo == old @tempo
 
+  // Each dancer is asked for their step when its call is first made, and at no other time.
+  claim every name: Text {
+    if is_calling(@floor) and @guests.has(name) {
+      step_owed(self, name) == step_for(@floor, name)
+    } else {
+      not is_asked_anew(old self, self, name)
+    }
+  }
+
   @beat_began = now
   if open_call(@floor.dance, @floor.beat)?.start == @floor.beat { @close_call(edit tx) }
 
+  proof call_stays_open(@floor.dance, @floor.beat)
   if @floor.is_on_last_beat() {
     @programme.move_on()
     @floor.start_again(@programme.playing)
@@ -135,16 +200,42 @@ pub fn Hall.play_beat(edit self, edit tx: Tx, now: MonotonicTime) {
 }
 
 fn Hall.close_call(edit self, edit tx: Tx) {
-  for name in @guests.keys() {
+  claim every name: Text { step_owed(self, name) is none }
+
+  names = @guest_names()
+  for at, name in names {
+    invariant every other: Text { step_owed(self, other) is none or names[at..].has(other) }
+
     if @guests.at_to_edit(name).tally.close() { @tell(edit tx, name, "Missed that one!") }
   }
 }
 
 // Those who are sitting or standing out are left in peace, so that they can compose.
 fn Hall.speak(edit self, edit tx: Tx, call: Call) {
+  proved require open_call(@floor.dance, @floor.beat) == call
+
+  // Each dancer is asked for their step when its call is first made, and at no other time.
+  claim every name: Text {
+    if is_calling(@floor) and @guests.has(name) {
+      step_owed(self, name) == step_for(@floor, name)
+    } else {
+      not is_asked_anew(old self, self, name)
+    }
+  }
+
   words = call.words(@floor.beat)
   is_new = @floor.beat == call.start - warning_beats
-  for name in @guests.keys() {
+  names = @guest_names()
+  for at, name in names {
+    invariant every other: Text { @guests.has(other) == (old @guests).has(other) }
+    invariant every other: Text {
+      if is_new and names[..at].has(other) {
+        step_owed(self, other) == step_for(@floor, other)
+      } else {
+        not is_asked_anew(old self, self, other)
+      }
+    }
+
     ask: Ask = match @floor.part_of(name) {
       :watching | :standing_out => continue
       :waiting => :practice(call.figure.step())
@@ -158,6 +249,16 @@ fn Hall.speak(edit self, edit tx: Tx, call: Call) {
 
 // Judges a guest's answer to the open call, and returns the reply.
 pub fn Hall.answer(edit self, name: Str, step: Step, now: MonotonicTime) -> Text {
+  claim (points_of(self, name) > points_of(old self, name))
+    == (step_owed(old self, name) is some(wanted)
+      and step == wanted
+      and is_near_the_beat(old self, now))
+  claim points_of(self, name) == points_of(old self, name)
+    or (points_of(self, name) > points_of(old self, name) and step_owed(self, name) is none)
+  claim every other: Text {
+    other == name or identical(@guests.get(other), (old @guests).get(other))
+  }
+
   call = open_call(@floor.dance, @floor.beat) else return "Wait for the next call."
   lateness = now - @beat_began - @beat_length() * (call.start - @floor.beat)
   timing = judge(lateness, @beat_length())
