@@ -14,6 +14,7 @@ pub type Floor {
   pub readonly beat: Int = -intro_beats,  // The tune begins on beat 0.
   pub readonly waiting: List<Text> = [],  // Those who will come in the next time it begins.
 }
+  claim -intro_beats <= @beat < @dance.frames.size
   // Nobody has two places, or has one and is waiting for another.
   claim every name: Text {
     places_of(@lines.couples, name) + @waiting.count_of(name) <= 1

@@ -6,6 +6,7 @@ import ./call { Ask, Call, Tally, call_stays_open, judge, open_call, warning_bea
 import ./dance { Dance }
 import ./figure { Step }
 import ./floor { Floor, has_started_again, is_one_beat_on, keeps_places, only_departs }
+import ./lines { Lines }
 import ./programme { Programme }
 import ./view
 
@@ -42,6 +43,7 @@ pub type Hall {
   claim every method except [play_beat, sit, exit] {
     identical(@floor.lines, old @floor.lines) and (old @floor.waiting).is_prefix_of(@floor.waiting)
   }
+  claim every method except [enter, exit] { has_same_guests(old self, self) }
   // Nobody can score with any step but their own, in the figure that's being called.
   claim every name: Text {
     step_owed(self, name) is none or step_owed(self, name) == step_for(@floor, name)
@@ -53,6 +55,10 @@ pub type Hall {
   claim every method except [play_beat, speak] {
     every name: Text { not is_asked_anew(old self, self, name) }
   }
+
+spec fn has_same_guests(before: Hall, after: Hall) -> Bool {
+  every name: Text { after.guests.has(name) == before.guests.has(name) }
+}
 
 spec fn points_of(hall: Hall, name: Str) -> Int { hall.guests.get(name)?.tally.points else 0 }
 
@@ -167,9 +173,18 @@ pub fn Hall.request(edit self, edit tx: Tx, dance: Dance) -> Int {
   ahead
 }
 
-pub fn Hall.beat_length(self) -> Duration { @floor.dance.card.tune.beat * 100 / @tempo }
+pub fn Hall.beat_length(self) -> Duration {
+  claim never panics
+  claim 125ms <= result <= 3400ms
+
+  @floor.dance.card.tune.beat * 100 / @tempo
+}
 
 pub fn Hall.play_beat(edit self, edit tx: Tx, now: MonotonicTime) {
+  // A panic here would stop the band. The one exception is running out of ids, after 2^63 couples.
+  claim never panics except [Lines.new_couple]
+  claim terminates
+
   // Until the tune is over, the dance goes on by one beat, and nothing else on the floor changes.
   claim if not (old @floor).is_on_last_beat() { is_one_beat_on(old @floor, @floor) }
   claim if (old @floor).is_on_last_beat() { has_started_again(old @floor, @floor) }
@@ -191,7 +206,7 @@ pub fn Hall.play_beat(edit self, edit tx: Tx, now: MonotonicTime) {
   if @floor.is_on_last_beat() {
     @programme.move_on()
     @floor.start_again(@programme.playing)
-    for name in @guests.keys() { @tell(edit tx, name, view.announcement(@floor, name)) }
+    @announce(edit tx)
   } else {
     @floor.next_beat()
   }
@@ -199,11 +214,22 @@ pub fn Hall.play_beat(edit self, edit tx: Tx, now: MonotonicTime) {
   if open_call(@floor.dance, @floor.beat) is some(call) { @speak(edit tx, call) }
 }
 
+fn Hall.announce(edit self, edit tx: Tx) {
+  claim identical(@floor, old @floor)
+
+  for name in @guest_names() {
+    invariant has_same_guests(old self, self)
+
+    @tell(edit tx, name, view.announcement(@floor, name))
+  }
+}
+
 fn Hall.close_call(edit self, edit tx: Tx) {
   claim every name: Text { step_owed(self, name) is none }
 
   names = @guest_names()
   for at, name in names {
+    invariant has_same_guests(old self, self)
     invariant every other: Text { step_owed(self, other) is none or names[at..].has(other) }
 
     if @guests.at_to_edit(name).tally.close() { @tell(edit tx, name, "Missed that one!") }
@@ -227,7 +253,7 @@ fn Hall.speak(edit self, edit tx: Tx, call: Call) {
   is_new = @floor.beat == call.start - warning_beats
   names = @guest_names()
   for at, name in names {
-    invariant every other: Text { @guests.has(other) == (old @guests).has(other) }
+    invariant has_same_guests(old self, self)
     invariant every other: Text {
       if is_new and names[..at].has(other) {
         step_owed(self, other) == step_for(@floor, other)

@@ -358,7 +358,7 @@ fn Lines.offer_partner(edit self, at: Int, name: Str) -> Bool {
 }
 
 fn Lines.new_couple(edit self, names: [Text]) -> Couple {
-  require names.size <= 2
+  proved require names.size <= 2
   claim every name: Text { places_of([result], name) == names.count_of(name) }
 
   @next_id += 1

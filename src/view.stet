@@ -16,7 +16,8 @@ const stand_in_names: List<Text> = [
 // A stand-in's name is in parentheses, which a player's can't have.
 fn name_in(couple: Couple, role: Role) -> Text {
   if couple.player(role) is some(name) { return name }
-  "({stand_in_names[(2 * couple.id + Int(role)) % stand_in_names.size]})"
+  count = stand_in_names.size
+  "({stand_in_names[(2 * couple.id.floor_mod(count) + Int(role)) % count]})"
 }
 
 pub fn billing(card: Draft) -> Text {
