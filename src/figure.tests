@@ -26,3 +26,32 @@ test "pairs are mutual" {
 
 expect Set.of(Step.all.map(step => step.key)).size == Step.all.size
 expect guide.lines().all(line => line.size <= 80)
+
+test "each figure takes the bars that the guide says" {
+  short = "circle left 1; circle right 2; wheel left 1; wheel right 2; ones cross; ones set"
+  long = "circle left 3; circle right 4; wheel left 3; wheel right 4; ones turn; ones swing; "
+    + "ones dosido; ones cast; ones lead"
+  for figure in parse_figures(short) { expect figure.bars() == 2 }
+  for figure in parse_figures(long) { expect figure.bars() == 4 }
+}
+
+// Lists the pairs that a word names, each just once.
+fn pairs_of(who: Who) -> Text {
+  Dancer.all
+    .filter_map(dancer => {
+      other = try mate(who, dancer)
+      if Int(dancer) < Int(other) { "{dancer.label}+{other.label}" } else { none }
+    })
+    .join(" ")
+}
+
+test pairs_of {
+  :partners  => "L1+R1 L2+R2"
+  :neighbors => "L1+L2 R1+R2"
+  :ones      => "L1+R1"
+  :twos      => "L2+R2"
+  :larks     => "L1+L2"
+  :robins    => "R1+R2"
+  :firsts    => "L1+R2"
+  :seconds   => "R1+L2"
+}

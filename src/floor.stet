@@ -2,7 +2,7 @@
 // Those three settle where everybody is.
 import ./dance { Dance }
 import ./figure { Dancer, beats_per_bar }
-import ./lines { Lines, has_moved_on, only_replaces, places_of }
+import ./lines { Couple, Lines, has_moved_on, only_replaces, places_of }
 import ./trace { Frame }
 
 // The band vamps for four bars before each time through, while the new sets form.
@@ -113,7 +113,30 @@ pub fn Floor.frame(self) -> Frame {
 // A player's part in this time through. `ones` is where their set's upper couple is in the lines.
 pub type Part = watching | waiting | standing_out | dancing(ones: Int, dancer: Dancer)
 
+spec fn player_as(ones: Couple, twos: Couple, dancer: Dancer) -> Text? {
+  match dancer {
+    :lark_one => ones.lark
+    :robin_one => ones.robin
+    :lark_two => twos.lark
+    :robin_two => twos.robin
+  }
+}
+
 pub fn Floor.part_of(self, name: Str) -> Part {
+  claim (result is :watching) == (places_of(@lines.couples, name) == 0 and not @waiting.has(name))
+  claim (result is :waiting) == @waiting.has(name)
+  claim if result is :dancing(ones, dancer) {
+    0 <= ones < @lines.couples.size
+      and @lines.neighbors_of(ones) == ones + 1
+      and player_as(@lines.couples[ones], @lines.couples[ones + 1], dancer) == name
+  }
+
+  claim if result is :standing_out {
+    every at, couple in @lines.couples {
+      if couple.lark == name or couple.robin == name { @lines.neighbors_of(at) is none }
+    }
+  }
+
   seat = @lines.seat_of(name) else return if @waiting.has(name) { :waiting } else { :watching }
   neighbors = @lines.neighbors_of(seat.couple) else return :standing_out
   :dancing(min(seat.couple, neighbors), dancer_in(seat.couple < neighbors, seat.role))

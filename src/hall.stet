@@ -187,7 +187,10 @@ pub fn Hall.play_beat(edit self, edit tx: Tx, now: MonotonicTime) {
 
   // Until the tune is over, the dance goes on by one beat, and nothing else on the floor changes.
   claim if not (old @floor).is_on_last_beat() { is_one_beat_on(old @floor, @floor) }
-  claim if (old @floor).is_on_last_beat() { has_started_again(old @floor, @floor) }
+  claim if (old @floor).is_on_last_beat() {
+    has_started_again(old @floor, @floor) and identical(@floor.dance, @programme.playing)
+  }
+
   claim @beat_began == now and @tempo == old @tempo
 
   // Each dancer is asked for their step when its call is first made, and at no other time.
@@ -215,7 +218,7 @@ pub fn Hall.play_beat(edit self, edit tx: Tx, now: MonotonicTime) {
 }
 
 fn Hall.announce(edit self, edit tx: Tx) {
-  claim identical(@floor, old @floor)
+  claim identical(@floor, old @floor) and identical(@programme, old @programme)
 
   for name in @guest_names() {
     invariant has_same_guests(old self, self)
