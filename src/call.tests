@@ -54,6 +54,13 @@ test "a guest has one try at a call, unless it's far too soon" {
   expect (tally.points, tally.streak, tally.best_streak) == (4, 0, 1)
 }
 
+test "an answer that is too late ends the run, and is the guest's one try" {
+  var tally = Tally { points: 9, streak: 3, best_streak: 3 }
+  tally.hear(:step(:cast, true))
+  expect tally.answer(:cast, :too_late) == "Too late."
+  expect (tally.points, tally.streak) == (9, 0) and not tally.close()
+}
+
 test "a miss or a step out of turn ends a streak, but standing still or practicing doesn't" {
   var tally = Tally { points: 9, streak: 3, best_streak: 3 }
   tally.hear(:stand_still)

@@ -20,3 +20,77 @@ test "the scores show the leaders, and the viewer" {
   expect hall.describe_scores("P10").lines().size == 10
   expect hall.describe_scores("P22").lines().last() == " 13. P22          0 points, best run 0"
 }
+
+// A player who knows only what they've been told. `groups` are the words that they dance for.
+data Listener { has_joined: Bool = false, groups: List<Text> = [], next_step: Step? = none }
+
+// Acts on one line from the hall. Returns a step if it's time to dance one.
+fn Listener.hear(edit self, line: Str) -> Step? {
+  if line.starts_with("==") { @groups = [] }
+  if line.cut_text("Dance for: ").1 is some(groups) {
+    @groups = ["circle", "wheel"]
+    for group in groups.trim_suffix(".").split_text(", ") { @groups.push(group) }
+  }
+
+  if line.strip_prefix(">> ") is some(call) and @groups.has(call.cut(' ').0) {
+    @next_step = Step.from_answer(call[call.size - 2..call.size - 1])
+  }
+
+  if line == "   NOW" { @next_step.take() } else { none }
+}
+
+type Player = ann | bob | cam | dod | eve
+type Beats = Int where 1 <= it <= 80
+type Event = beats(Beats) | join(Player) | sit(Player) | hang_up(Player)
+type Evening = List<Event> where it.size <= 24
+
+test "those who do as they're told always score, whoever comes and goes" (events: Evening) {
+  now = Clock.monotonic()
+  var hall = Hall(100, now), tx = Tx.for_test(), listeners = Map<Text, Listener>()
+  for event in [Event.join(:ann), :beats(40)] + events + [:beats(80)] {
+    before = (hall.floor.beat, hall.floor.frame())
+    match event {
+      :beats(count) => for _ in 0..count {
+        hall.play_beat(edit tx, now)
+        for name in listeners.keys() {
+          for line in hall.take_outbox(name).text.lines() {
+            expect not line.contains("Missed")
+            step = listeners[name].hear(line) else continue
+            expect hall.answer(name, step, now).starts_with("On the beat! +")
+            expect not hall.answer(name, step, now).contains("+")
+          }
+        }
+      }
+      :join(player) => {
+        expect hall.enter(player.name) == not listeners.has(player.name)
+        _ = hall.join(player.name)
+        listeners.get_or_insert(player.name, Listener {}).has_joined = true
+      }
+      :sit(player) => if listeners.has(player.name) {
+        _ = hall.sit(edit tx, player.name)
+        listeners[player.name] = Listener {}
+      }
+      :hang_up(player) => if listeners.swap_remove(player.name) is not none {
+        hall.exit(edit tx, player.name)
+      }
+    }
+
+    if event is not :beats(_) { expect (hall.floor.beat, hall.floor.frame()) == before }
+    on_floor = hall.floor.lines.players_in(0, hall.floor.lines.couples.size) + hall.floor.waiting
+    expect on_floor.sorted() == listeners.keys().filter(name => listeners[name].has_joined).sorted()
+  }
+}
+
+test "on no beat of a tune does an arrival or a departure move the dance on" {
+  var hall = Hall(100, Clock.monotonic()), tx = Tx.for_test()
+  expect hall.enter("Ann") and hall.enter("Bob")
+  _ = hall.join("Ann")
+  _ = hall.join("Bob")
+  hall.play(40 + each(0..40))
+  before = (hall.floor.beat, view.set(hall.floor, "Bob").lines()[..9].join("\n"))
+  expect hall.enter("Cam")
+  _ = hall.join("Cam")
+  hall.exit(edit tx, "Ann")
+  expect (hall.floor.beat, view.set(hall.floor, "Bob").lines()[..9].join("\n")) == before
+  expect hall.floor.part_of("Bob") == :dancing(0, :robin_one)
+}

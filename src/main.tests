@@ -58,6 +58,17 @@ test "a typo is forgiven, but quit or an endless line ends the connection" with 
   })
 }
 
+test "a client has a minute to give a name, but a guest may just listen" with scenarios {
+  with_server(() => {
+    enter("Ann")
+    _ = hear("nameless", "your name?")
+    expect not write_bytes("nameless", "", 55s).is_closed()
+    expect write_bytes("nameless", "", 10s).is_closed()
+    wait(10m)
+    expect send("Ann", "who").ends_with("Here tonight: Ann\n")
+  })
+}
+
 test "a shutdown doesn't wait for an idle guest" with scenarios {
   with_server(() => {
     enter("Ann")
