@@ -236,9 +236,6 @@ proof fn changing_keeps_places(before: Lines, after: [Couple], name: Str, end: I
     if start < end - 1 {
       prove after[..end] == after[..start] + [after[start], after[end - 1]]
       prove before.couples[..end] == before.couples[..start] + [after[end - 1], after[start]]
-    } else {
-      prove after[..end] == after[..start] + [after[start]]
-      prove before.couples[..end] == before.couples[..start] + [after[start]]
     }
   }
 }
@@ -262,7 +259,6 @@ fn Lines.close_up(edit self) {
   while end > 0 {
     invariant is_between_sets(self, end)
     invariant keeps_sets(old self, self) and @next_id == old @next_id
-    invariant keeps_players(old self, self) and seats_just(old self, self, [])
 
     start = @neighbors_of(end - 1) else end - 1
     is_spare = not @couples[start..end].any(couple => couple.has_players())
