@@ -107,6 +107,11 @@ pub fn new(tempo: Tempo) -> SharedState<Hall> {
 
 // Lets a guest in, unless someone here already has that name.
 pub fn Hall.enter(edit self, name: Str) -> Bool {
+  claim result == not (old @guests).has(name)
+  claim every other: Text {
+    @guests.has(other) == (other == name or (old @guests).has(other))
+  }
+
   if @guests.has(name) { return false }
   @guests.put(name, Guest {})
   true
