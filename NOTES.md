@@ -6,6 +6,10 @@
   are free. A dance that brings everyone back to where they began is refused.
 - **Does a couple at the end of the lines get "new neighbors" too?** As in a real hall, it stands
   out for one time through the tune, and then comes back in going the other way.
+- **Must someone who sits and joins again get new neighbors?** Rule 2 is taken to be about those who
+  keep their places. The hall forgets who a leaver danced with, so a couple who sit and rejoin
+  within one time through can come in at the end where their last neighbors are standing out, and
+  dance with them again.
 - **Should anything outlast the server?** The spec doesn't say so, and nothing is saved.
 
 ## Rules that must always hold

@@ -56,24 +56,51 @@ fill the tune, and the band will play it next:
     submit
 
 ## How sure it is
-**Checked on every dance, by a check that is proved to let nothing else through:**
+### Dances
+Each dance is checked as it's submitted. The check is **proved** to accept it if these all hold,
+and to refuse it otherwise:
 - Its figures fill the tune exactly.
-- In its trace, no hand holds two others and no two dancers share a spot, on any beat.
+- On every beat of its trace, no hand holds two others, no two dancers share a spot, and joined
+  hands are within 5 spots.
 - Its trace ends with each couple in the other's starting place, and all hands free.
 
-That the trace is what the figures mean, that held hands stay in reach, and that sound dances are
-accepted, are only tested.
+A tangle that the check names is really in the trace, and the band can only play a dance that has
+passed.
 
+The proof stops at the trace. That a trace is made without a panic, and has the places and hands
+that `figures` describes, is **only tested**, for each figure from each of the 24 ways to stand.
+Carrying kept hands into the next figure, and reading what a composer types, are tested on samples.
+
+### The lines
+**Proved,** for every change that the hall offers:
+- Only the band's beat moves anyone. An arrival adds to the waiting list, a departure puts a
+  stand-in in that player's place, and neither changes the beat or the dance. No command can play
+  a beat, or join, sit or answer for another guest.
+- The lines only change on the beat after the tune's last. The couples then stand in the order that
+  the dance left them in, none has the neighbors that it just had, and none stands out twice
+  running. That holds with stand-ins gone home and newcomers in. A player who sits and joins again
+  is a newcomer, and may meet the same neighbors.
+- Everyone who was waiting then comes in at an end, and dances at once.
+- A player keeps their couple and their role until they sit or go home, and nobody has two places.
+
+**Only tested:** that the band lets each beat last its length, that hanging up counts as going home,
+that a dance ends on the very spots that the next begins from, who partners whom, and that the lines
+shrink again.
+
+### Calls
 **Proved:**
-- An arrival changes only the waiting list, and a departure only puts a stand-in in that player's
-  place. Nobody's place in the lines can change before the tune's last beat. That the band lets
-  that beat finish is only tested.
-- When the couples progress, each takes the place of the couple that it danced with, and is in a
-  set with a different one. That this still holds once stand-ins have gone home and newcomers have
-  come in is only tested.
-- An answer scores just when it's the step that was asked of you and is judged to be within a beat,
-  and scoring closes that call. Measuring the time, and asking each dancer once, are only tested.
+- Each figure has one call, which asks each of its dancers for their step once.
+- An answer scores just when it's that step, the call is still open for you, and it's within a beat
+  of the figure's start. Scoring closes the call for you, and nothing else changes your points
+  while you're in the hall.
 
-**Only tested:** that newcomers come in at the ends and dance at once, that nobody else loses their
-place, the order of dances, the charts, and that the band plays on with 500 guests, odd input or a
-client that stops reading.
+**Only tested:** how many points an answer earns, runs, who a figure names, the words of the calls,
+and that the hall is given the right time.
+
+### The band
+**Proved:** working out a beat always ends, and never panics, whatever guests have done, short of
+running out of memory or seating 2^63 couples.
+
+**Only tested:** the order of dances, the charts, and that the band keeps playing with 500 guests,
+odd input or a client that stops reading. A command isn't proved not to panic, but if one did, it
+would end only its own connection.
