@@ -1,4 +1,3 @@
-import arrays
 import ./figure { parse_figures }
 
 // Returns who ends on each place: the top row from left to right, and then the bottom row.
@@ -85,7 +84,8 @@ const clockwise: Spots = [top_lark, top_robin, bottom_robin, bottom_lark]
 // first frame is the one before the move begins.
 fn for_every_figure(check: fn(Figure, [Frame])) {
   for code in 0..256 {
-    spots = arrays.map([1, 4, 16, 64], unit => clockwise[code / unit % 4])
+    var spots = clockwise
+    for at, unit in [1, 4, 16, 64] { spots[at] = clockwise[code / unit % 4] }
     if Set.of(spots).size < 4 { continue }
     for move in every_move() {
       figure = Figure { move }
