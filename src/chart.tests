@@ -34,6 +34,20 @@ test "a chart shows dancers, arms and each kind of tangle" {
   ]
 }
 
+test "every tangle on a beat is marked, and not just the first" {
+  panels = [
+    panel("hands", "partners turn keep; neighbors turn", 9),
+    panel("reach", "wheel right keep", 8),
+  ]
+  expect draw(panels).lines()[2..7] == [
+    `|  .       .   |  |  L1      R1  |`,
+    `|  L1!!!!!!R1  |  |    !   !     |`,
+    `|  !       !   |  |      !       |`,
+    `|  L2!!!!!!R2  |  |    !   !     |`,
+    `|  .       .   |  |  L2      R2  |`,
+  ]
+}
+
 test "any frames can be drawn, within 80 columns" (figures: [Figure]) {
   panels = trace.trace(figures.first_items(4)).map(frame => Panel { caption: "bar 1", frame })
   expect draw(panels).lines().all(line => line.size <= 80)
