@@ -48,6 +48,48 @@ test "every tangle on a beat is marked, and not just the first" {
   ]
 }
 
+// The rows and columns of the cells that are wanted.
+fn cells_where(is_wanted: fn(Int, Int) -> Bool) -> Set<(Int, Int)> {
+  var cells = Set<(Int, Int)>()
+  for row in 0..rows {
+    for column in 0..columns {
+      if is_wanted(row, column) { cells.add((row, column)) }
+    }
+  }
+
+  cells
+}
+
+// Where these arms are drawn when they're the only ones.
+fn cells_of(frame: Frame, hold: Hold) -> Set<(Int, Int)> {
+  bare = picture_of(Frame { spots: frame.spots })
+  alone = picture_of(Frame { spots: frame.spots, holds: [hold] })
+  cells_where((row, column) => alone.cells[row][column] != bare.cells[row][column])
+}
+
+fn breaks_a_rule(frame: Frame, hold: Hold) -> Bool {
+  hands = frame.holds.flat_map(each => [each.first, each.second])
+  (a, b) = (frame.spot(hold.first.dancer), frame.spot(hold.second.dancer))
+  hands.count(hand => hand == hold.first or hand == hold.second) > 2
+    or (a.x - b.x).pow(2) + (a.y - b.y).pow(2) > 25
+}
+
+test "a chart marks all the arms that break a rule, and no others" (figures: [Figure]) {
+  for frame in trace.trace(figures.first_items(6)) {
+    var tangled = Set<(Int, Int)>()
+    for hold in frame.holds {
+      if breaks_a_rule(frame, hold) { tangled.add_all(cells_of(frame, hold)) }
+    }
+
+    picture = picture_of(frame)
+    expect cells_where((row, column) => picture.cells[row][column] == '!') == tangled
+
+    // No tangle is hidden behind the dancers.
+    drawing = draw([Panel { caption: "", frame }])
+    expect (drawing.contains("!") or drawing.contains("**")) == (find_tangle(frame) is not none)
+  }
+}
+
 test "any frames can be drawn, within 80 columns" (figures: [Figure]) {
   panels = trace.trace(figures.first_items(4)).map(frame => Panel { caption: "bar 1", frame })
   expect draw(panels).lines().all(line => line.size <= 80)
