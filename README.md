@@ -39,8 +39,8 @@ strathspey has 32. This draft keeps hold of a hand that the next figure needs:
 |              |  |              |  |              |
 |  L1      R1  |  |  L1------R1  |  |  .       .   |
 |              |  |              |  |  L1!!!!!!R1  |
-|              |  |              |  |  !       |   |
-|              |  |              |  |  L2------R2  |
+|              |  |              |  |  !       !   |
+|              |  |              |  |  L2!!!!!!R2  |
 |  L2      R2  |  |  L2------R2  |  |  .       .   |
 |              |  |              |  |              |
 +--------------+  +--------------+  +--------------+
@@ -48,8 +48,8 @@ strathspey has 32. This draft keeps hold of a hand that the next figure needs:
   2. neighbors turn right: L1's right hand holds two others at once
 ```
 
-`!` marks tangled arms and `**` a collision, and `chart 2` draws each beat of figure 2. Mend it,
-fill the tune, and the band will play it next:
+`!` marks tangled arms and `**` a collision. A figure is drawn on the first beat that tangles, and
+`chart 2` draws each beat of figure 2. Mend it, fill the tune, and the band will play it next:
 
     change 1 partners turn
     add circle left; ones cast

@@ -1,7 +1,7 @@
 // Draws floor charts: a set seen from above, with the band at the top.
 import ./figure { Dancer }
-import ./tangle { Tangle, find_tangle }
-import ./trace { Frame, Hold, Spot, patch_radius }
+import ./tangle { is_tangled }
+import ./trace { Frame, Spot, patch_radius }
 
 const rows = 2 * patch_radius + 1
 const columns = 2 * rows  // Two characters side by side are about as wide as one is tall.
@@ -10,7 +10,7 @@ const panels_per_row = 4
 pub data Panel { caption: Text, frame: Frame }
 
 // Draws the panels side by side, in as many rows as they need. A collision is drawn as `**`, and
-// the arms in a tangle as `!`.
+// all tangled arms as `!`.
 pub fn draw(panels: [Panel]) -> Text {
   var lines = List<Text>()
   for row in panels.chunks(panels_per_row) {
@@ -34,11 +34,10 @@ fn picture_of(frame: Frame) -> Picture {
   var picture = Picture {}
   for place in trace.starting_spots { picture.write(place, ". ") }
 
-  tangle = find_tangle(frame)
   for hold in frame.holds {
     from = frame.spot(hold.first.dancer)
     to = frame.spot(hold.second.dancer)
-    picture.draw_arms(from, to, if is_caught(hold, tangle) { '!' } else { stroke(from, to) })
+    picture.draw_arms(from, to, if is_tangled(frame, hold) { '!' } else { stroke(from, to) })
   }
 
   for dancer in Dancer.all {
@@ -50,14 +49,6 @@ fn picture_of(frame: Frame) -> Picture {
   }
 
   picture
-}
-
-fn is_caught(hold: Hold, tangle: Tangle?) -> Bool {
-  match tangle else return false {
-    :collision(_, _) => false
-    :hand_holds_two(hand) => hold.has_hand(hand)
-    :out_of_reach(stretched) => hold == stretched
-  }
 }
 
 fn stroke(from: Spot, to: Spot) -> u8 {

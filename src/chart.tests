@@ -1,4 +1,6 @@
 import ./figure { Figure, parse_figures }
+import ./tangle { find_tangle }
+import ./trace { Hold }
 
 fn panel(caption: Str, figures: Str, beat: Int) -> Panel {
   Panel { caption, frame: trace.trace(parse_figures(figures))[beat - 1] }
@@ -16,18 +18,18 @@ test "a chart shows dancers, arms and each kind of tangle" {
     `+ circle ------+  + wheel -------+  + hands -------+  + crash -------+`,
     `|              |  |              |  |              |  |              |`,
     `|  .   L1  .   |  |  .       .   |  |  . L1!!R1.   |  |  .       .   |`,
-    `|    /   \     |  |    L2  L1    |  |    !    |    |  |              |`,
-    `|  L2      R1  |  |      X       |  |   !     |    |  |    **--**    |`,
-    `|    \   /     |  |    R2  R1    |  |   !      |   |  |              |`,
+    `|    /   \     |  |    L2  L1    |  |    !    !    |  |              |`,
+    `|  L2      R1  |  |      X       |  |   !     !    |  |    **--**    |`,
+    `|    \   /     |  |    R2  R1    |  |   !      !   |  |              |`,
     `|  .   R2  .   |  |  .       .   |  |  L2------R2  |  |  .       .   |`,
     `|              |  |              |  |              |  |              |`,
     `+--------------+  +--------------+  +--------------+  +--------------+`,
     `+ reach -------+`,
     `|              |`,
     `|  R2      L2  |`,
-    `|    !   /     |`,
+    `|    !   !     |`,
     `|      !       |`,
-    `|    /   !     |`,
+    `|    !   !     |`,
     `|  R1      L1  |`,
     `|              |`,
     `+--------------+`,

@@ -1,6 +1,6 @@
 // Finds what would go wrong on the floor.
 import ./figure { Dancer }
-import ./trace { Frame, Hand, Hold, Spot }
+import ./trace { Frame, Hand, Hold }
 
 // Two dancers can hold hands along a side of the set, but not from corner to corner.
 const reach = 5
@@ -55,11 +55,19 @@ pub fn find_tangle(frame: Frame) -> Tangle? {
 
   if shared_hand(frame) is some(hand) { return :hand_holds_two(hand) }
   if colliding_pair(frame) is some((a, b)) { return :collision(a, b) }
-  stretched = try frame.holds.first_where(hold => {
-    not is_in_reach(frame.spot(hold.first.dancer), frame.spot(hold.second.dancer))
-  })
+  :out_of_reach(try frame.holds.first_where(hold => not is_in_reach(frame, hold)))
+}
 
-  :out_of_reach(stretched)
+// Says whether these arms are part of any of the frame's tangles.
+pub fn is_tangled(frame: Frame, hold: Hold) -> Bool {
+  claim if frame.holds.has(hold) {
+    result
+      == (holds_two(frame, hold.first)
+        or holds_two(frame, hold.second)
+        or is_stretched(frame, hold))
+  }
+
+  shared_hand_of(frame, hold) is not none or not is_in_reach(frame, hold)
 }
 
 fn shared_hand(frame: Frame) -> Hand? {
@@ -67,11 +75,17 @@ fn shared_hand(frame: Frame) -> Hand? {
   claim if result is some(hand) { holds_two(frame, hand) }
 
   for hold in frame.holds {
-    others = frame.holds.filter(other => other != hold)
-    if others.any(other => other.has_hand(hold.first)) { return hold.first }
-    if others.any(other => other.has_hand(hold.second)) { return hold.second }
+    if shared_hand_of(frame, hold) is some(hand) { return hand }
   }
 
+  none
+}
+
+// Returns a hand of this hold that is in another one too.
+fn shared_hand_of(frame: Frame, hold: Hold) -> Hand? {
+  others = frame.holds.filter(other => other != hold)
+  if others.any(other => other.has_hand(hold.first)) { return hold.first }
+  if others.any(other => other.has_hand(hold.second)) { return hold.second }
   none
 }
 
@@ -88,7 +102,9 @@ fn colliding_pair(frame: Frame) -> (Dancer, Dancer)? {
   none
 }
 
-fn is_in_reach(a: Spot, b: Spot) -> Bool {
+fn is_in_reach(frame: Frame, hold: Hold) -> Bool {
+  a = frame.spot(hold.first.dancer)
+  b = frame.spot(hold.second.dancer)
   (a.x - b.x).pow(2) + (a.y - b.y).pow(2) <= reach * reach
 }
 
