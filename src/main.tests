@@ -232,6 +232,18 @@ test "those who are waiting can practice, and those who are sitting hear no call
   })
 }
 
+test "a guest who joins during a count is told the call, and can practice it" with scenarios {
+  with_server(() => {
+    enter("Ann")
+    enter("Bob")
+    _ = send("Ann", "join")
+    _ = hear("Ann", "   2")
+    expect send("Bob", "join").ends_with(">> circle left 4 keep  [o]\n")
+    expect hear("Bob", "NOW") == "   1\n   NOW\n"
+    expect send("Bob", "o") == "On the beat! (practice)\n"
+  })
+}
+
 test "a guest who stops reading is dropped, and the band plays on" with scenarios {
   with_server(() => {
     start_dancing()
