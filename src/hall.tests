@@ -94,3 +94,32 @@ test "on no beat of a tune does an arrival or a departure move the dance on" {
   expect (hall.floor.beat, view.set(hall.floor, "Bob").lines()[..9].join("\n")) == before
   expect hall.floor.part_of("Bob") == :dancing(0, :robin_one)
 }
+
+test "whenever a guest joins, each NOW they hear is for a call that they can answer" {
+  now = Clock.monotonic()
+  var hall = Hall(100, now), tx = Tx.for_test(), called: Step? = none
+  expect hall.enter("Ann")
+  if each(false, true) { _ = hall.join("Ann") }
+  hall.play(80 + each(0..72))  // The reel has short figures and long ones.
+  _ = hall.sit(edit tx, "Ann")
+  _ = hall.take_outbox("Ann")
+
+  var heard = hall.join("Ann")
+  while hall.floor.part_of("Ann") is :waiting {
+    for line in heard.lines() {
+      if line.starts_with(">> ") {
+        called = Step.from_answer(line[line.size - 2..line.size - 1])
+      }
+
+      if line == "   NOW" {
+        expect called.take().map(step => hall.answer("Ann", step, now)) == "On the beat! (practice)"
+      }
+    }
+
+    hall.play_beat(edit tx, now)
+    heard = hall.take_outbox("Ann").text
+  }
+
+  // Nor is a call made to them and then never counted in.
+  expect called is none
+}
