@@ -56,9 +56,11 @@ pub fn Call.words(self, beat: Int) -> Text {
     0 => "   NOW"
     1 => "   1"
     2 => "   2"
-    else => ">> {@figure.notation()}  [{@figure.step().key}]"
+    else => @heading()
   }
 }
+
+pub fn Call.heading(self) -> Text { ">> {@figure.notation()}  [{@figure.step().key}]" }
 
 // What a call asks of one guest.
 pub type Ask = step(Step, has_kept_hands: Bool) | stand_still | practice(Step)

@@ -143,8 +143,16 @@ pub fn Hall.join(edit self, name: Str) -> Text {
 
   if not @floor.arrive(name) { return "You've joined already." }
   wait = @beat_length() * (@floor.dance.frames.size - @floor.beat)
-  "You'll come in at an end of the lines in about {wait.ms().ceil_div(1000)} s.\n"
+  welcome = "You'll come in at an end of the lines in about {wait.ms().ceil_div(1000)} s.\n"
     + "Till then, practice: when you're told NOW, enter the [key] from the call."
+
+  // They'll hear the rest of any count that's under way, so they need its call.
+  if open_call(@floor.dance, @floor.beat) is some(call) and @floor.beat < call.start {
+    @guests.at_to_edit(name).tally.hear(:practice(call.figure.step()))
+    return "{welcome}\n{call.heading()}"
+  }
+
+  welcome
 }
 
 // Takes a guest off the floor, and returns the reply.
