@@ -43,6 +43,8 @@ pub type Hall {
   claim every method except [play_beat, sit, exit] {
     identical(@floor.lines, old @floor.lines) and (old @floor.waiting).is_prefix_of(@floor.waiting)
   }
+  // Nobody is put on the floor without asking.
+  claim every method except [play_beat, sit, exit, join] { @floor.waiting == old @floor.waiting }
   claim every method except [enter, exit] { has_same_guests(old self, self) }
   // Nobody can score with any step but their own, in the figure that's being called.
   claim every name: Text {

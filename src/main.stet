@@ -7,6 +7,7 @@ import net
 import shared_state
 import tasks
 import server/listener
+import ./command { Session }
 import ./floor { Floor }
 import ./hall { Hall, Shared, Tempo }
 import ./talk
@@ -17,6 +18,13 @@ claim never uses Hall.play_beat except [play]
 claim never uses Floor.next_beat except [Hall.play_beat]
 claim never uses Floor.start_again except [Hall.play_beat]
 claim never uses Floor.new except [hall.new]
+
+// Nor does anything go round the claims on Session.run, that a guest only acts for themselves.
+claim never uses Hall.join except [Session.run]
+claim never uses Hall.answer except [Session.run]
+claim never uses Hall.sit except [Session.run, Hall.exit]
+claim never uses Floor.arrive except [Hall.join]
+claim never uses Floor.depart except [Hall.sit]
 
 data Options is cli.Cli {
   listen: net.Address,  // where players connect

@@ -181,6 +181,17 @@ fn start_dancing() {
   _ = hear("Ann", "You're L1")
 }
 
+test "asking for a dancer's name and then hanging up doesn't disturb them" with scenarios {
+  with_server(() => {
+    start_dancing()
+    before = send("Bob", "hall\nwho")
+    expect send("other", "Ann").contains("Ann is here already.")
+    close("other")
+    wait(100ms)
+    expect send("Bob", "hall\nwho") == before
+  })
+}
+
 test "answers are judged against the beat" with scenarios {
   with_server(() => {
     start_dancing()

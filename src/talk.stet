@@ -4,7 +4,7 @@ import shared_state
 import tasks
 import server/listener
 import ./command { Reply, Session }
-import ./hall { Shared, news_for }
+import ./hall { Hall, Shared, news_for }
 
 const max_guests = 500
 const max_line_size = 1024
@@ -26,6 +26,9 @@ fn exit_hall(name: Str) {
 }
 
 pub fn handle_connection(edit connection: listener.Connection) {
+  // A connection only speaks for the guest that it let in.
+  claim before Session.run(session, _) { Hall.enter(_, session.name) returned true }
+
   connection.send("Welcome to the Endless Ceilidh! What's your name?\n")
   visit = admit(edit connection)
   connection.send("Come away in, {visit.name}.\n{command.help}\n")
