@@ -57,6 +57,10 @@ pub type Hall {
   claim every method except [play_beat, speak] {
     every name: Text { not is_asked_anew(old self, self, name) }
   }
+  // Only the band, or a dancer's own answer or departure, takes away their chance to score.
+  claim every method except [play_beat, speak, close_call, answer, sit, exit] {
+    every name: Text { step_owed(self, name) == step_owed(old self, name) }
+  }
 
 spec fn has_same_guests(before: Hall, after: Hall) -> Bool {
   every name: Text { after.guests.has(name) == before.guests.has(name) }
@@ -96,6 +100,13 @@ spec fn is_near_the_beat(hall: Hall, now: MonotonicTime) -> Bool {
   beat * (beats_to_go - 1) <= now - hall.beat_began <= beat * (beats_to_go + 1)
 }
 
+// The figure that's being called is still more than a beat away.
+spec fn is_too_soon(hall: Hall, now: MonotonicTime) -> Bool {
+  call = open_call(hall.floor.dance, hall.floor.beat) else return false
+  beat = hall.floor.dance.card.tune.beat * 100 / hall.tempo
+  now - hall.beat_began < beat * (call.start - hall.floor.beat - 1)
+}
+
 pub fn Hall.new(tempo: Tempo, now: MonotonicTime) -> Hall {
   programme = Programme()
   Hall { floor: Floor(programme.playing), programme, tempo, beat_began: now }
@@ -124,6 +135,10 @@ pub fn Hall.exit(edit self, edit tx: Tx, name: Str) {
   claim not @guests.has(name)
   claim every other: Text {
     other == name or points_of(self, other) == points_of(old self, other)
+  }
+
+  claim every other: Text {
+    other == name or step_owed(self, other) == step_owed(old self, other)
   }
 
   _ = @sit(edit tx, name)
@@ -160,6 +175,9 @@ pub fn Hall.join(edit self, name: Str) -> Text {
 // Takes a guest off the floor, and returns the reply.
 pub fn Hall.sit(edit self, edit tx: Tx, name: Str) -> Text {
   claim only_departs(old @floor, @floor, name)
+  claim every other: Text {
+    other == name or step_owed(self, other) == step_owed(old self, other)
+  }
 
   part = @floor.part_of(name)
   @floor.depart(name)
@@ -217,6 +235,12 @@ pub fn Hall.play_beat(edit self, edit tx: Tx, now: MonotonicTime) {
     }
   }
 
+  // The band leaves a call open until its figure's first beat is over.
+  claim if open_call(old @floor.dance, old @floor.beat) is some(call)
+      and old @floor.beat < call.start {
+    every name: Text { step_owed(self, name) == step_owed(old self, name) }
+  }
+
   @beat_began = now
   if open_call(@floor.dance, @floor.beat)?.start == @floor.beat { @close_call(edit tx) }
 
@@ -267,6 +291,10 @@ fn Hall.speak(edit self, edit tx: Tx, call: Call) {
     }
   }
 
+  claim if not is_calling(@floor) {
+    every name: Text { step_owed(self, name) == step_owed(old self, name) }
+  }
+
   words = call.words(@floor.beat)
   is_new = @floor.beat == call.start - warning_beats
   names = @guest_names()
@@ -278,6 +306,10 @@ fn Hall.speak(edit self, edit tx: Tx, call: Call) {
       } else {
         not is_asked_anew(old self, self, other)
       }
+    }
+
+    invariant every other: Text {
+      is_new or step_owed(self, other) == step_owed(old self, other)
     }
 
     ask: Ask = match @floor.part_of(name) {
@@ -299,6 +331,7 @@ pub fn Hall.answer(edit self, name: Str, step: Step, now: MonotonicTime) -> Text
       and is_near_the_beat(old self, now))
   claim points_of(self, name) == points_of(old self, name)
     or (points_of(self, name) > points_of(old self, name) and step_owed(self, name) is none)
+  claim if is_too_soon(old self, now) { step_owed(self, name) == step_owed(old self, name) }
   claim every other: Text {
     other == name or identical(@guests.get(other), (old @guests).get(other))
   }
