@@ -52,6 +52,22 @@ test "hands are let go on a figure's last beat, or on the next figure's if they 
   expect hands_on("ones cross keep; ones cross", 5) == ["L1 right + R1 right"]
 }
 
+test "keeping hands adds just those hands, through just the next figure" (figures: [Figure]) {
+  frames = trace(figures)
+  loose = trace(figures.map(figure => Figure { move: figure.move }))
+  var start = 0, kept = Set<Hold>()
+  for figure in figures {
+    own = Set.of(loose[start].holds)
+    last = start + figure.beats() - 1
+    for beat in start..last { expect Set.of(frames[beat].holds) == own.union(kept) }
+    kept = if figure.keeps_hands { own } else { Set() }
+    expect Set.of(frames[last].holds) == kept
+    start = last + 1
+  }
+
+  expect frames.map(frame => frame.spots) == loose.map(frame => frame.spots)
+}
+
 test "any figures have a frame for each beat, and leave a dancer on each place" (
   figures: [Figure],
 ) {
