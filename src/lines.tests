@@ -40,6 +40,18 @@ test "a lone newcomer partners a lone player who is at an end" {
   expect lines.sketch().ends_with("AB]")
 }
 
+test "a couple who sit and rejoin don't come in beside the neighbors that they just had" {
+  var lines = Lines()
+  lines.move_on(["A", "B"])
+  while not lines.sketch().starts_with("[-- AB]") { lines.move_on([]) }
+  lines.move_on(["C", "D"])
+  expect lines.sketch() == "[CD AB] [-- --] [-- --] --"
+  lines.stand_in_for("C")
+  lines.stand_in_for("D")
+  lines.move_on(["C", "D"])
+  expect lines.sketch() == "AB [-- --] [-- --] [-- --] [-- CD]"
+}
+
 type Few = Int where 0 <= it <= 7
 
 // Some players leave during one time through the tune, and some arrive.
