@@ -95,3 +95,53 @@ test "the lines keep their rules as players come and go" (rounds: List<Round>) {
     present.extend(newcomers)
   }
 }
+
+// Each player, with each of the players in the other couple of their set.
+fn Lines.meetings(self) -> Set<(Text, Text)> {
+  var meetings = Set<(Text, Text)>()
+  for at in 0..@couples.size {
+    other = @neighbors_of(at) else continue
+    for name in @players_in(at, at + 1) {
+      for neighbor in @players_in(other, other + 1) { meetings.add((name, neighbor)) }
+    }
+  }
+
+  meetings
+}
+
+type Regular = ann | bob | cam | dod | eve | fin
+type Choice = join(Regular) | sit(Regular) | rejoin(Regular)
+
+test "no two players are neighbors twice running, whoever sits and rejoins" (
+  rounds: List<List<Choice>>,
+) {
+  var lines = Lines()
+  for choices in rounds {
+    met = lines.meetings()
+    var waiting = List<Text>()
+    for choice in choices {
+      if choice is :sit(player) | :rejoin(player) {
+        lines.stand_in_for(player.name)
+        waiting.retain(name => name != player.name)
+      }
+
+      if choice is :join(player) | :rejoin(player) and lines.seat_of(player.name) is none {
+        waiting.push_unique(player.name)
+      }
+    }
+
+    lines.move_on(waiting)
+    expect not lines.meetings().has_any(met)
+
+    // Keeping them apart makes nobody wait, and splits no pair who asked one after the other.
+    for name in waiting { expect lines.neighbors_id(name) is not none }
+    for pair in waiting.chunks(2) {
+      if pair is [lark, robin] {
+        expect lines.seat_of(lark)?.couple == lines.seat_of(robin)?.couple
+      }
+    }
+
+    players = lines.players_in(0, lines.couples.size)
+    expect lines.couples.size <= min_couples + 2 * players.size + 1
+  }
+}
