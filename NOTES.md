@@ -6,10 +6,6 @@
   are free. A dance that brings everyone back to where they began is refused.
 - **Does a couple at the end of the lines get "new neighbors" too?** As in a real hall, it stands
   out for one time through the tune, and then comes back in going the other way.
-- **Must someone who sits and joins again get new neighbors?** Rule 2 is taken to be about those who
-  keep their places. The hall forgets who a leaver danced with, so a couple who sit and rejoin
-  within one time through can come in at the end where their last neighbors are standing out, and
-  dance with them again.
 - **Should anything outlast the server?** The spec doesn't say so, and nothing is saved.
 
 ## Rules that must always hold
@@ -32,6 +28,9 @@
   who joins during it waits for the next one.
 - Newcomers pair up in order of arrival. An odd one partners a lone player who is about to dance at
   an end, or else a stand-in.
+- Someone who gives up a place and joins again within one time through comes in at the foot,
+  opposite stand-ins, so that rule 2 holds. Their partner is the newcomer that they pair up with,
+  or else a stand-in. The hall only knows them by their name.
 - There are always at least six couples. Beyond that, a set or a couple standing out that is all
   stand-ins goes home between times through, and the lines close up.
 - A player who misses calls is still carried through the figures, and keeps their place.

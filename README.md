@@ -78,8 +78,8 @@ Carrying kept hands into the next figure, and reading what a composer types, are
   a beat, or join, sit or answer for another guest.
 - The lines only change on the beat after the tune's last. The couples then stand in the order that
   the dance left them in, none has the neighbors that it just had, and none stands out twice
-  running. That holds with stand-ins gone home and newcomers in. A player who sits and joins again
-  is a newcomer, and may meet the same neighbors.
+  running. That holds with stand-ins gone home and newcomers in. A player who has just given up a
+  place and joined again, under the same name, comes in opposite stand-ins.
 - Everyone who was waiting then comes in at an end, and dances at once.
 - A player keeps their couple and their role until they sit or go home, and nobody has two places.
 

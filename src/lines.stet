@@ -24,6 +24,7 @@ pub type Lines {
   pub readonly couples: List<Couple>,
   pub readonly is_head_out: Bool = false,
   next_id: Int,
+  leavers: List<Text> = [],  // Those who have given up a place during this time through.
 }
   claim @couples.size >= min_couples
   // No two couples have the same id, so claims can follow a couple by it.
@@ -31,6 +32,7 @@ pub type Lines {
   claim every j in 0..@couples.size {
     every i in 0..j { @couples[i].id != @couples[j].id }
   }
+  claim every name in @leavers { places_of(@couples, name) == 0 }
 
 pub fn Lines.new() -> Lines {
   Lines { couples: List.filled_by(min_couples, id => Couple { id }), next_id: min_couples }
@@ -72,10 +74,13 @@ pub fn Lines.players_in(self, start: Int, end: Int) -> List<Text> {
   names
 }
 
-// These are the same lines, except that a stand-in has any place that `name` had.
+// These are the same lines, except that if `name` had a place, a stand-in has it and they're a
+// leaver.
 pub spec fn only_replaces(before: Lines, after: Lines, name: Str) -> Bool {
   after.is_head_out == before.is_head_out
     and after.couples.size == before.couples.size
+    and after.leavers
+      == before.leavers + (if places_of(before.couples, name) > 0 { [name] } else { [] })
     and every at, was in before.couples {
       after.couples[at].id == was.id
         and after.couples[at].lark == (if was.lark == name { none } else { was.lark })
@@ -87,6 +92,7 @@ pub fn Lines.stand_in_for(edit self, name: Str) {
   claim only_replaces(old self, self, name)
   claim every other: Text { places_of(@couples, other) <= places_of(old @couples, other) }
 
+  if @seat_of(name) is not none { @leavers.push(name) }
   for edit couple in @couples {
     if couple.lark == name { couple.lark = none }
     if couple.robin == name { couple.robin = none }
@@ -177,21 +183,75 @@ spec fn brings_in_at_ends(before: Lines, after: Lines) -> Bool {
   }
 }
 
+// A player who has left and come back is opposite stand-ins, so they meet nobody a second time.
+spec fn keeps_leavers_apart(before: Lines, after: Lines) -> Bool {
+  every at, couple in after.couples {
+    if has_leaver(before, couple) and after.neighbors_of(at) is some(other) {
+      after.couples[other].lark is none and after.couples[other].robin is none
+    }
+  }
+}
+
+spec fn has_leaver(before: Lines, couple: Couple) -> Bool {
+  (couple.lark is some(lark) and before.leavers.has(lark))
+    or (couple.robin is some(robin) and before.leavers.has(robin))
+}
+
 pub spec fn has_moved_on(before: Lines, after: Lines, newcomers: [Text]) -> Bool {
   has_new_neighbors(before, after)
     and is_in_danced_order(before, after)
     and keeps_players(before, after)
     and seats_just(before, after, newcomers)
     and brings_in_at_ends(before, after)
+    and keeps_leavers_apart(before, after)
+    and after.leavers.size == 0
 }
 
 // Gets ready for the next time through the tune.
 pub fn Lines.move_on(edit self, newcomers: [Text]) {
   claim has_moved_on(old self, self, newcomers)
 
+  (fresh, returning) = split_off_leavers(newcomers, @leavers)
+  @leavers.clear()
   @progress()
   @close_up()
-  @admit(newcomers)
+  @admit(fresh)
+  prove has_new_neighbors(old self, self)
+  prove is_in_danced_order(old self, self)
+  prove keeps_players(old self, self)
+  prove seats_just(old self, self, fresh)
+  prove brings_in_at_ends(old self, self)
+  prove every couple in @couples { not has_leaver(old self, couple) }
+  @readmit(returning)
+  prove has_new_neighbors(old self, self)
+  prove is_in_danced_order(old self, self)
+  prove keeps_players(old self, self)
+  prove seats_just(old self, self, newcomers)
+  prove brings_in_at_ends(old self, self)
+  prove keeps_leavers_apart(old self, self)
+}
+
+// Returns the pairs of newcomers that have no leaver, and then those that have one.
+fn split_off_leavers(newcomers: [Text], leavers: [Text]) -> (List<Text>, List<Text>) {
+  claim every name: Text {
+    result.0.count_of(name) + result.1.count_of(name) == newcomers.count_of(name)
+  }
+
+  claim every name in result.0 { not leavers.has(name) }
+
+  var fresh = List<Text>(), returning = List<Text>(), rest = newcomers
+  while not rest.is_empty() {
+    invariant every name: Text {
+      fresh.count_of(name) + returning.count_of(name) + rest.count_of(name)
+        == newcomers.count_of(name)
+    }
+
+    pair = rest.first_items(2)
+    rest = rest[pair.size..]
+    if pair.any(name => leavers.has(name)) { returning.extend(pair) } else { fresh.extend(pair) }
+  }
+
+  (fresh, returning)
 }
 
 // Records what the dance has done, and forms the new sets.
@@ -289,6 +349,7 @@ spec fn only_adds_at_ends(before: Lines, after: Lines) -> Bool {
 
 // Newcomers come in at the ends, in such a way that they all dance at once.
 fn Lines.admit(edit self, newcomers: [Text]) {
+  proved require @leavers.is_empty()
   claim only_adds_at_ends(old self, self)
   claim keeps_players(old self, self)
   claim seats_just(old self, self, newcomers)
@@ -339,9 +400,53 @@ fn Lines.admit(edit self, newcomers: [Text]) {
   }
 }
 
+// The couples of `before` are as they were. Below them are new ones, and any of those that has a
+// player is dancing with new stand-ins.
+spec fn only_adds_at_foot(before: Lines, after: Lines) -> Bool {
+  after.is_head_out == before.is_head_out
+    and after.couples.size >= before.couples.size
+    and after.next_id >= before.next_id
+    and every at, now in after.couples {
+      if at < before.couples.size {
+        now == before.couples[at]
+      } else {
+        now.id >= before.next_id
+          and (not now.has_players()
+            or (at > before.couples.size
+              and after.neighbors_of(at) == at - 1
+              and not after.couples[at - 1].has_players()))
+      }
+    }
+}
+
+// Each pair comes in at the foot, opposite stand-ins of its own.
+fn Lines.readmit(edit self, returning: [Text]) {
+  proved require @leavers.is_empty()
+  claim only_adds_at_foot(old self, self) and @leavers.is_empty()
+  claim seats_just(old self, self, returning)
+
+  if returning.is_empty() { return }
+  if @neighbors_of(@couples.size - 1) is none { @couples.push(@new_couple([])) }
+  var rest = returning
+  while not rest.is_empty() {
+    invariant only_adds_at_foot(old self, self) and (@couples.size % 2 == 1) == @is_head_out
+    invariant every name: Text {
+      places_of(@couples, name) + rest.count_of(name)
+        == places_of(old @couples, name) + returning.count_of(name)
+    }
+
+    pair = rest.first_items(2)
+    @couples.push(@new_couple([]))
+    @couples.push(@new_couple(pair))
+    rest = rest[pair.size..]
+  }
+}
+
 // Gives a newcomer a stand-in's place in this couple, if that's beside a player who's about to
 // dance.
 fn Lines.offer_partner(edit self, at: Int, name: Str) -> Bool {
+  proved require @leavers.is_empty()
+
   if @neighbors_of(at) is none { return false }
   edit couple = @couples[at]
   match (couple.lark is none, couple.robin is none) {
