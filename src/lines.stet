@@ -216,6 +216,8 @@ pub fn Lines.move_on(edit self, newcomers: [Text]) {
   @progress()
   @close_up()
   @admit(fresh)
+
+  // The prover needs the rule a part at a time, both before the leavers come back and after.
   prove has_new_neighbors(old self, self)
   prove is_in_danced_order(old self, self)
   prove keeps_players(old self, self)
