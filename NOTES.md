@@ -6,6 +6,12 @@
   are free. A dance that brings everyone back to where they began is refused.
 - **Does a couple at the end of the lines get "new neighbors" too?** As in a real hall, it stands
   out for one time through the tune, and then comes back in going the other way.
+- **Is it a tangle to pass between two dancers who are holding hands?** It's taken to be an arch, and
+  allowed, as in `partners turn keep; neighbors turn left`. Refusing it would refuse more dances.
+- **May one person fill the band's list?** There are no accounts, so someone who comes back under 20
+  names can book the band for about half an hour, and push the house dances out of its book until
+  the server restarts. The alternatives are a limit for each address, which would also hit friends
+  on one network, and never dropping the house dances.
 - **Should anything outlast the server?** The spec doesn't say so, and nothing is saved.
 
 ## Rules that must always hold
@@ -22,6 +28,8 @@
 ## Other rules
 - The hall holds 500 guests, and a line is at most 1,024 bytes. A longer one ends the connection,
   as does a minute's silence before giving a name, or falling 16 KB or a minute behind in reading.
+- Once the hall is three quarters full, an Internet address that has half of its places gets no
+  more. When it's full, a newcomer may displace a client that has yet to send a line.
 - A name is 1 to 12 ASCII letters or digits, in any case. It's free again when its guest goes, and
   their score and draft go with them.
 - The band vamps for four bars before each time through. The lines change as that begins, so anyone
@@ -38,6 +46,7 @@
   with 1 more if you came into the figure with a kept hand. One that's over a beat early is ignored.
 - A miss, a wrong step or a step that wasn't for you ends your run, but costs no points. Those who
   only make way for a cast or a lead aren't called.
+- Someone who joins while a figure is being counted in is told its call, and can practice it.
 - Guests who are sitting or standing out hear no calls.
 - Each dance is played twice running, but one from the band's book gives way to a new one after once.
 - A composer may have one dance waiting, and the band 20. A dance then joins the book, which keeps

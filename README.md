@@ -69,10 +69,11 @@ passed.
 
 The proof stops at the trace. That a trace is made without a panic, and has the places and hands
 that `figures` describes, is **only tested**, for each figure from each of the 24 ways to stand.
-Carrying kept hands into the next figure, and reading what a composer types, are tested on samples.
+Carrying kept hands into the next figure is tested on generated dances, as is that a chart marks all
+the tangled arms and no others. Reading what a composer types is tested on samples.
 
 ### The lines
-**Proved,** for every change that the hall offers:
+**Proved,** for every method of the hall:
 - Only the band's beat moves anyone. An arrival adds to the waiting list, a departure puts a
   stand-in in that player's place, and neither changes the beat or the dance. No command can play
   a beat, or join, sit or answer for another guest.
@@ -83,19 +84,21 @@ Carrying kept hands into the next figure, and reading what a composer types, are
 - Everyone who was waiting then comes in at an end, and dances at once.
 - A player keeps their couple and their role until they sit or go home, and nobody has two places.
 
-**Only tested:** that the band lets each beat last its length, that hanging up counts as going home,
-that a dance ends on the very spots that the next begins from, who partners whom, and that the lines
-shrink again.
+**Only tested:** that the band lets each beat last its length, that hanging up sends that guest home
+and no other, that a dance ends on the very spots that the next begins from, who partners whom, and
+that the lines shrink again.
 
 ### Calls
-**Proved:**
+**Proved,** for every method of the hall:
 - Each figure has one call, which asks each of its dancers for their step once.
+- It stays open for you until the figure's first beat is over, unless you answer, sit or go home.
+  An answer that's over a beat early doesn't close it.
 - An answer scores just when it's that step, the call is still open for you, and it's within a beat
   of the figure's start. Scoring closes the call for you, and nothing else changes your points
   while you're in the hall.
 
-**Only tested:** how many points an answer earns, runs, who a figure names, the words of the calls,
-and that the hall is given the right time.
+**Only tested:** how many points an answer earns, runs, practice, who a figure names, the words of
+the calls, and that the hall is given the right time.
 
 ### The band
 **Proved:** working out a beat always ends, and never panics, whatever guests have done, short of
