@@ -6,8 +6,8 @@
   are free. A dance that brings everyone back to where they began is refused.
 - **Does a couple at the end of the lines get "new neighbors" too?** As in a real hall, it stands
   out for one time through the tune, and then comes back in going the other way.
-- **Is it a tangle to pass between two dancers who are holding hands?** It's taken to be an arch, and
-  allowed, as in `partners turn keep; neighbors turn left`. Refusing it would refuse more dances.
+- **Is it a tangle to pass between two dancers who are holding hands?** It's allowed, as an arch,
+  as in `partners turn keep; neighbors turn left`. The alternative is to refuse such dances.
 - **May one person fill the band's list?** There are no accounts, so someone who comes back under 20
   names can book the band for about half an hour, and push the house dances out of its book until
   the server restarts. The alternatives are a limit for each address, which would also hit friends
