@@ -1,23 +1,13 @@
 # Notes
 
 ## Open questions about the spec
-- **What is a "valid starting place"?** Taken to be the usual longways progression: each couple has
-  changed places with the other couple of its four, everyone is in their own line, and all hands
-  are free. A dance that brings everyone back to where they began is refused.
-- **Does a couple at the end of the lines get "new neighbors" too?** As in a real hall, it stands
-  out for one time through the tune, and then comes back in going the other way.
-- **Is it a tangle to pass between two dancers who are holding hands?** It's allowed, as an arch,
-  as in `partners turn keep; neighbors turn left`. The alternative is to refuse such dances.
-- **May one person fill the band's list?** There are no accounts, so someone who comes back under 20
-  names can book the band for about half an hour, and push the house dances out of its book until
-  the server restarts. The alternatives are a limit for each address, which would also hit friends
-  on one network, and never dropping the house dances.
-- **Should anything outlast the server?** The spec doesn't say so, and nothing is saved.
+None.
 
 ## Rules that must always hold
 1. A dance is accepted only if it fills its tune exactly.
 2. An accepted dance leaves every couple in a starting place, and nobody dances with the same
-   neighbors twice running.
+   neighbors twice running. That's the longways progression: each couple has changed places with
+   the other couple of its four, everyone is in their own line, and all hands are free.
 3. No hand holds two others at once, and no two dancers stand on one spot.
 4. Nobody's arrival or departure moves me in the middle of a figure.
 5. If I ask to dance, I come in at an end of the lines the next time the tune starts, and I keep my
@@ -32,13 +22,16 @@
   more. When it's full, a newcomer may displace a client that has yet to send a line.
 - A name is 1 to 12 ASCII letters or digits, in any case. It's free again when its guest goes, and
   their score and draft go with them.
+- Someone who comes back under another name is a new guest, for rule 2 as well.
+- A couple that reaches an end of the lines stands out for one time through the tune, and then
+  comes back in going the other way.
 - The band vamps for four bars before each time through. The lines change as that begins, so anyone
   who joins during it waits for the next one.
 - Newcomers pair up in order of arrival. An odd one partners a lone player who is about to dance at
   an end, or else a stand-in.
 - Someone who gives up a place and joins again within one time through comes in at the foot,
   opposite stand-ins, so that rule 2 holds. Their partner is the newcomer that they pair up with,
-  or else a stand-in. The hall only knows them by their name.
+  or else a stand-in.
 - There are always at least six couples. Beyond that, a set or a couple standing out that is all
   stand-ins goes home between times through, and the lines close up.
 - A player who misses calls is still carried through the figures, and keeps their place.
@@ -51,5 +44,9 @@
 - Each dance is played twice running, but one from the band's book gives way to a new one after once.
 - A composer may have one dance waiting, and the band 20. A dance then joins the book, which keeps
   the 20 that were played most recently, with one for each title and composer.
+- There's no limit on submissions for each address.
+- Passing between two dancers who hold hands is an arch, and is allowed, as in
+  `partners turn keep; neighbors turn left`.
 - A title has at most 40 printable characters. A draft can't run past the end of its tune, and
   `compose` throws the old draft away.
+- Nothing is saved, for now, so a restart forgets every guest and their dances.
