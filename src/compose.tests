@@ -45,6 +45,22 @@ test "the status says what is left to do" {
   expect status(drafted("circle left; circle left; circle left; ones lead")).contains("It works!")
 }
 
+test "a hold across the set is only a tangle once the pair go back to their corners" {
+  expect status(drafted("wheel right keep"))
+    == "4 of 16 bars, ending L1 R1 over L2 R2.\nNo tangles so far."
+  expect status(drafted("firsts turn keep; seconds set"))
+    .contains("tangle in bar 5: L1 and R2 are too far apart to hold hands")
+}
+
+test "a dance that ends on a hold across the set is judged by its places, and then its hands" {
+  expect status(drafted("circle left; ones cast; partners swing; wheel right keep"))
+    .starts_with("16 of 16 bars, ending L2 R2 over L1 R1.\nBut hands are still kept at the end")
+  expect status(drafted("circle left; ones turn; partners swing; wheel right keep"))
+    .contains("everyone ends where they began")
+  expect status(drafted("circle left; ones cast; partners swing; wheel right 3 keep"))
+    .contains("it has to end with L2 R2 at the top")
+}
+
 test "the chart shows each tangle, and says what it is" {
   draft = drafted("larks cross; partners swing; circle left keep; larks turn")
   lines = chart_of_draft(draft).lines()

@@ -35,3 +35,12 @@ test "a tangle is refused, with its bar" {
   expect find_flaw(draft, trace.trace(draft.figures))?.explain()
     == "there's a tangle in bar 9: L1's right hand holds two others at once"
 }
+
+test "a hold across the set can be kept into a figure that joins those hands again" {
+  figures = each(
+    "wheel right keep; wheel right; partners swing; ones cast",
+    "firsts turn keep; firsts turn; circle left; ones cast",
+    "firsts turn keep; wheel right; circle left; ones cast",
+  )
+  expect accept(march(figures)) succeeds
+}

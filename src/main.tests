@@ -295,6 +295,17 @@ test "a dance is refused until it's mended, and is then the next one called" wit
   })
 }
 
+test "a wheel that is kept into another is danced, and earns the bonus" with scenarios {
+  with_server(() => {
+    enter("Ann")
+    _ = send("Ann", "compose march Wheels\nadd wheel right keep")
+    expect send("Ann", "add wheel right; partners swing; ones cast").contains("It works!")
+    expect send("Ann", "submit\njoin").starts_with("Accepted!")
+    _ = hear("Ann", ">> wheel right 4  [w]\n   2\n   1\n   NOW")
+    expect send("Ann", "w") == "On the beat! +4 hand in hand (score 4, 1 in a row)\n"
+  })
+}
+
 test "composers who submit at once each get their own turn" with scenarios {
   with_server(() => {
     names = ["Ann", "Bob", "Cam"]
