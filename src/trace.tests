@@ -1,4 +1,5 @@
 import ./figure { parse_figures }
+import ./tangle { find_tangle }
 
 // Returns who ends on each place: the top row from left to right, and then the bottom row.
 fn ending(figures: Str) -> Text {
@@ -169,6 +170,24 @@ test "in no figure do dancers pass through each other without a collision on som
     for at in 1..frames.size {
       (was, now) = (frames[at - 1].spots, frames[at].spots)
       expect Set.of([0, 1, 2, 3].map(i => (was[i].x + now[i].x, was[i].y + now[i].y))).size == 4
+    }
+  })
+}
+
+fn is_clear(frames: [Frame]) -> Bool { frames.all(frame => find_tangle(frame) is none) }
+
+test "keeping hands adds no tangle to any figure, nor to a next one that joins them all again" {
+  for_every_figure((figure, loose) => if figure.step().takes_hands {
+    kept = trace_figure(Figure { ..figure, keeps_hands: true }, loose[0])
+    expect is_clear(kept) == is_clear(loose)
+
+    (held, free) = (kept[kept.size - 1], loose[loose.size - 1])
+    for move in every_move() {
+      joined = holds_of(move, free.spots)
+      if held.holds.all(hold => joined.has(hold)) {
+        next = Figure { move }
+        expect is_clear(trace_figure(next, held)) == is_clear(trace_figure(next, free))
+      }
     }
   })
 }
