@@ -45,6 +45,9 @@ None.
 - A composer may have one dance waiting, and the band 20. A dance then joins the book, which keeps
   the 20 that were played most recently, with one for each title and composer.
 - There's no limit on submissions for each address.
+- Dancers who keep a hold from corner to corner stay in the middle on that figure's last beat, each
+  one spot in from their place, which still counts as theirs. In the next figure everyone moves as
+  they would without the `keep`.
 - Passing between two dancers who hold hands is an arch, and is allowed, as in
   `partners turn keep; neighbors turn left`.
 - A title has at most 40 printable characters. A draft can't run past the end of its tune, and

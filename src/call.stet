@@ -67,10 +67,7 @@ pub type Ask = step(Step, has_kept_hands: Bool) | stand_still | practice(Step)
 
 pub fn Call.ask_of(self, dance: Dance, dancer: Dancer) -> Ask {
   if not @figure.is_danced_by(dancer) { return :stand_still }
-  has_kept_hands = @start > 0 and dance.frames[@start - 1].holds.any(hold => {
-    hold.first.dancer == dancer or hold.second.dancer == dancer
-  })
-
+  has_kept_hands = @start > 0 and dance.frames[@start - 1].is_holding(dancer)
   :step(@figure.step(), has_kept_hands)
 }
 

@@ -12,7 +12,7 @@ test "a chart shows dancers, arms and each kind of tangle" {
     panel("wheel", "wheel right", 2),
     panel("hands", "circle left keep; ones swing", 9),
     panel("crash", "larks cross; partners swing", 5),
-    panel("reach", "wheel right 2 keep", 4),
+    panel("reach", "wheel right 2 keep; partners set", 6),
   ]
   expect draw(panels).lines() == [
     `+ circle ------+  + wheel -------+  + hands -------+  + crash -------+`,
@@ -39,7 +39,7 @@ test "a chart shows dancers, arms and each kind of tangle" {
 test "every tangle on a beat is marked, and not just the first" {
   panels = [
     panel("hands", "partners turn keep; neighbors turn", 9),
-    panel("reach", "wheel right keep", 8),
+    panel("reach", "wheel right keep; partners set", 10),
   ]
   expect draw(panels).lines()[2..7] == [
     `|  .       .   |  |  L1      R1  |`,
@@ -47,6 +47,17 @@ test "every tangle on a beat is marked, and not just the first" {
     `|  !       !   |  |      !       |`,
     `|  L2!!!!!!R2  |  |    !   !     |`,
     `|  .       .   |  |  L2      R2  |`,
+  ]
+}
+
+test "those who keep a hold across the set are drawn in the middle" {
+  panels = [panel("wheel", "wheel right keep", 8), panel("cross", "firsts cross keep", 4)]
+  expect draw(panels).lines()[2..7] == [
+    `|  .       .   |  |  .       R1  |`,
+    `|    L1  R1    |  |    R2        |`,
+    `|      X       |  |      \       |`,
+    `|    L2  R2    |  |        L1    |`,
+    `|  .       .   |  |  L2      .   |`,
   ]
 }
 

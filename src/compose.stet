@@ -84,7 +84,7 @@ pub fn status(draft: Draft) -> Text {
     some(flaw) => "But {flaw.explain()}.\nType chart to see."
   }
 
-  end = frames.last()?.spots else trace.starting_spots
+  end = frames.last()?.places() else trace.starting_spots
   standing = trace.starting_spots.map(place => trace.dancer_on(end, place).label)
   places = "{standing[..2].join(" ")} over {standing[2..].join(" ")}"
   "{draft.bars()} of {draft.tune.bars} bars, ending {places}.\n{advice}"

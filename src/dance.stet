@@ -61,8 +61,8 @@ pub fn find_flaw(draft: Draft, frames: [Frame]) -> Flaw? {
 
   if draft.bars() != draft.tune.bars { return :wrong_length(draft.bars(), draft.tune) }
   last = frames[frames.size - 1]
-  if last.spots == trace.starting_spots { return :no_progress }
-  if last.spots != progressed_spots { return :out_of_place }
+  if last.places() == trace.starting_spots { return :no_progress }
+  if last.places() != progressed_spots { return :out_of_place }
   if not last.holds.is_empty() { return :still_holding }
   none
 }

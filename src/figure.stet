@@ -179,4 +179,7 @@ pub const guide = """
   WHO is partners or neighbors (everyone dances), or one pair: ones, twos,
   larks, robins, firsts (the corners L1 and R2) or seconds (R1 and L2).
   End a figure with "keep" to hold on through the next, which earns a bonus.
+  A pair who keep a hold from corner to corner, as in a wheel, stay in the
+  middle. It can be kept if the next figure doesn't send them back to their
+  corners, as when it joins the same hands again: wheel right keep; wheel right.
   """

@@ -17,7 +17,8 @@ test "a kept hand can't be given to someone else" {
 
 test "kept hands have to stay in reach" {
   expect first_tangle("ones turn keep; ones cast") == "L1 and R1 are too far apart to hold hands"
-  expect first_tangle("wheel right keep") == "L1 and R2 are too far apart to hold hands"
+  expect first_tangle("wheel right keep; seconds turn")
+    == "L1 and R2 are too far apart to hold hands"
 }
 
 test "a figure has to suit where the last one left the dancers" {

@@ -10,7 +10,7 @@ pub data Spot { x: Coordinate, y: Coordinate }
 // Where each dancer is, in the order of `Dancer.all`.
 pub type Spots = [Spot; 4]
 
-// The four places. Every figure begins and ends with the dancers on them, in some order.
+// The four places. Every figure begins and ends with one dancer to each, in some order.
 pub const top_lark = Spot { x: -2, y: -2 }
 pub const top_robin = Spot { x: 2, y: -2 }
 pub const bottom_lark = Spot { x: -2, y: 2 }
@@ -24,10 +24,34 @@ pub data Hold { first: Hand, second: Hand } where Int(first.dancer) < Int(second
 
 pub fn Hold.has_hand(self, hand: Hand) -> Bool { @first == hand or @second == hand }
 
+pub fn Hold.has_dancer(self, dancer: Dancer) -> Bool {
+  @first.dancer == dancer or @second.dancer == dancer
+}
+
 // The set as it is at the end of one beat.
 pub data Frame { spots: Spots, holds: List<Hold> = [] }
 
 pub fn Frame.spot(self, dancer: Dancer) -> Spot { @spots[Int(dancer)] }
+
+pub fn Frame.is_holding(self, dancer: Dancer) -> Bool {
+  @holds.any(hold => hold.has_dancer(dancer))
+}
+
+// Each dancer's place, given a figure's last beat. One who has stayed in the middle to keep a hold
+// has the place in their corner.
+pub fn Frame.places(self) -> Spots {
+  var places = @spots
+  for dancer in Dancer.all {
+    if @is_holding(dancer) { places[Int(dancer)] = @spot(dancer).corner() }
+  }
+
+  places
+}
+
+fn Spot.corner(self) -> Spot { Spot { x: 2 * @x.sign(), y: 2 * @y.sign() } }
+
+// The spot in the middle of the set that is a step in from this place.
+fn Spot.inner(self) -> Spot { Spot { x: @x / 2, y: @y / 2 } }
 
 // Returns a frame for each beat of the figures. It does just what they say, tangled or not.
 pub fn trace(figures: [Figure]) -> List<Frame> {
@@ -43,32 +67,49 @@ pub fn trace(figures: [Figure]) -> List<Frame> {
 }
 
 // Hands that are still joined in `before` stay joined until this figure's last beat. On that beat
-// the dancers step back to places, and let go of everything but what this figure keeps.
+// the dancers let go of everything but what this figure keeps, and step back to places, unless
+// they're keeping a hold from corner to corner.
 fn trace_figure(figure: Figure, before: Frame) -> List<Frame> {
   claim result.size == figure.beats()
 
-  own_holds = holds_of(figure.move, before.spots)
+  start = before.places()
+  own_holds = holds_of(figure.move, start)
   var all_holds = copy before.holds
   for hold in own_holds { all_holds.push_unique(hold) }
 
   var frames = List<Frame>()
   for beat in 1..=figure.beats() {
     progress = Progress { beat, beats: figure.beats() }
-    var frame = Frame { spots: before.spots }
+    var frame = Frame { spots: start }
     for dancer in Dancer.all {
-      frame.spots[Int(dancer)] = spot_during(figure.move, before.spots, dancer, progress)
+      frame.spots[Int(dancer)] = spot_during(figure.move, start, dancer, progress)
     }
 
     if not progress.is_done() {
       frame.holds = all_holds
     } else if figure.keeps_hands {
-      frame.holds = own_holds
+      frame = holding_on(frame.spots, own_holds)
     }
 
     frames.push(frame)
   }
 
   frames
+}
+
+// The last beat of a figure that keeps these holds. Opposite corners are out of reach, so a pair
+// whose places are there stay in the middle.
+fn holding_on(places: Spots, holds: [Hold]) -> Frame {
+  var spots = places
+  for hold in holds {
+    (a, b) = (Int(hold.first.dancer), Int(hold.second.dancer))
+    if places[a].x != places[b].x and places[a].y != places[b].y {
+      spots[a] = places[a].inner()
+      spots[b] = places[b].inner()
+    }
+  }
+
+  Frame { spots, holds }
 }
 
 // How far through a figure the dancers are, counting from beat 1.
@@ -84,8 +125,7 @@ fn spot_during(move: Move, start: Spots, dancer: Dancer, progress: Progress) -> 
     :circle(side, places) => here.go_round(progress.share_of(4 * places) * -clockwise_by(side))
     :wheel(side, places) => {
       if progress.is_done() { return here.go_round(4 * places * clockwise_by(side)) }
-      inner = Spot { x: here.x / 2, y: here.y / 2 }
-      inner.go_round(progress.share_of(2 * places) * clockwise_by(side))
+      here.inner().go_round(progress.share_of(2 * places) * clockwise_by(side))
     }
     :cross(who, side) => orbit(start, dancer, who, clockwise_by(side), progress)
     :turn(who, side) => orbit(start, dancer, who, 2 * clockwise_by(side), progress)

@@ -65,8 +65,29 @@ test "keeping hands adds just those hands, through just the next figure" (figure
     expect Set.of(frames[last].holds) == kept
     start = last + 1
   }
+}
 
-  expect frames.map(frame => frame.spots) == loose.map(frame => frame.spots)
+test "keeping hands only moves a pair at opposite corners, to the middle for one beat" (
+  figures: [Figure],
+) {
+  frames = trace(figures)
+  var expected =
+    trace(figures.map(figure => Figure { move: figure.move })).map(frame => frame.spots)
+  var last = -1
+  for figure in figures {
+    last += figure.beats()
+    places = expected[last]
+    expect frames[last].places() == places
+    for dancer in Dancer.all {
+      Spot { x, y } = places[Int(dancer)]
+      across = dancer_on(places, Spot { x: -x, y: -y })
+      if frames[last].holds.any(hold => hold.has_dancer(dancer) and hold.has_dancer(across)) {
+        expected[last][Int(dancer)] = Spot { x: x.sign(), y: y.sign() }
+      }
+    }
+  }
+
+  expect frames.map(frame => frame.spots) == expected
 }
 
 test "any figures have a frame for each beat, and leave a dancer on each place" (
@@ -74,7 +95,7 @@ test "any figures have a frame for each beat, and leave a dancer on each place" 
 ) {
   frames = trace(figures)
   expect frames.size == figures.sum(figure => figure.beats())
-  if frames.last() is some(last) { expect starting_spots.all(place => last.spots.has(place)) }
+  if frames.last() is some(last) { expect starting_spots.all(place => last.places().has(place)) }
 }
 
 // A figure's steps depend only on its move and on who stands on which place. There are few enough
