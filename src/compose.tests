@@ -74,6 +74,19 @@ test "the chart shows each tangle, and says what it is" {
   expect chart_of_figure(draft, "2").starts_with("+ bar 3.1 -----+  + bar 3.2 -----+  + bar 4.1")
 }
 
+test "a dosido with a kept hand is refused, and the chart marks the arms" {
+  draft = drafted(
+    each(
+      "partners swing keep; partners dosido; circle left; ones cast",
+      "circle left keep; firsts dosido; partners swing; ones cast",
+    )
+  )
+  expect dance.accept(draft) fails :tangled(8, _)
+  expect status(draft)
+    .contains("tangle in bar 5: L1 has a kept hand, and a dosido needs free hands")
+  expect chart_of_draft(draft).contains("TANGLE in 2") and chart_of_draft(draft).contains("!")
+}
+
 test "any draft can be charted, within 80 columns" (figures: [Figure]) {
   draft = Draft { ..begin("Ann", "reel Test"), figures: figures.first_items(8) }
   expect chart_of_draft(draft).lines().all(line => line.size <= 80)

@@ -44,3 +44,8 @@ test "a hold across the set can be kept into a figure that joins those hands aga
   )
   expect accept(march(figures)) succeeds
 }
+
+test "those who aren't named for a dosido may hold on, and anyone may pass under an arch" {
+  opening = each("ones turn keep; twos dosido", "partners turn keep; neighbors turn left")
+  expect accept(march("{opening}; circle left; ones cast")) succeeds
+}
