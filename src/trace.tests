@@ -212,3 +212,17 @@ test "keeping hands adds no tangle to any figure, nor to a next one that joins t
     }
   })
 }
+
+test "after any figure, a dosido tangles at once just if one of its dancers has a kept hand" {
+  for_every_figure((figure, loose) => {
+    held = trace_figure(Figure { ..figure, keeps_hands: true }, loose[0])[figure.beats() - 1]
+    holders = held.holds.flat_map(hold => [hold.first.dancer, hold.second.dancer])
+    for who in Who.all {
+      first_beat = trace_figure(Figure { move: :dosido(who) }, held)[0]
+      message = find_tangle(first_beat)?.explain() else ""
+      at_fault = holders.filter(dancer => mate(who, dancer) is not none)
+      expect message.contains("a dosido needs free hands") == not at_fault.is_empty()
+      expect at_fault.is_empty() or at_fault.any(dancer => message.starts_with(dancer.label))
+    }
+  })
+}
