@@ -8,7 +8,8 @@ None.
 2. An accepted dance leaves every couple in a starting place, and nobody dances with the same
    neighbors twice running. That's the longways progression: each couple has changed places with
    the other couple of its four, everyone is in their own line, and all hands are free.
-3. No hand holds two others at once, and no two dancers stand on one spot.
+3. In an accepted dance, no hand holds two others at once, joined hands are within reach, nobody
+   dances a dosido while holding a hand, and no two dancers stand on one spot.
 4. Nobody's arrival or departure moves me in the middle of a figure.
 5. If I ask to dance, I come in at an end of the lines the next time the tune starts, and I keep my
    place until I give it up.
@@ -48,6 +49,8 @@ None.
 - Dancers who keep a hold from corner to corner stay in the middle on that figure's last beat, each
   one spot in from their place, which still counts as theirs. In the next figure everyone moves as
   they would without the `keep`.
+- A dosido is a tangle from its first beat if anyone named for it has a kept hand, and that's the
+  tangle that is named if the beat has others too. Dancers who aren't named may hold on.
 - Passing between two dancers who hold hands is an arch, and is allowed, as in
   `partners turn keep; neighbors turn left`.
 - A title has at most 40 printable characters. A draft can't run past the end of its tune, and

@@ -83,6 +83,12 @@ fn Picture.draw_arms(edit self, from: Spot, to: Spot, mark: u8) {
       mark
     }
   }
+
+  // That gives no mark to a pair in adjoining rows who are this close, but a tangle has to show.
+  if mark == '!' and steps == 1 and across != 0 {
+    leftmost = if across > 0 { from } else { to }
+    @write(Spot { x: leftmost.x + 1, y: leftmost.y }, "!")
+  }
 }
 
 fn nearest(numerator: Int, denominator: Int) -> Int {

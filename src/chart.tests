@@ -1,4 +1,4 @@
-import ./figure { Figure, parse_figures }
+import ./figure { Figure, Who, mate, parse_figures }
 import ./tangle { find_tangle }
 import ./trace { Hold }
 
@@ -61,6 +61,21 @@ test "those who keep a hold across the set are drawn in the middle" {
   ]
 }
 
+test "in a dosido, just the arms of those who are named are marked" {
+  panels = [
+    panel("all", "partners swing keep; partners dosido", 9),
+    panel("ones", "partners swing keep; ones dosido", 9),
+    panel("close", "ones turn keep; seconds dosido", 13),
+  ]
+  expect draw(panels).lines()[2..7] == [
+    `|  . L1!!R1.   |  |  . L1!!R1.   |  |  L1!     .   |`,
+    `|              |  |              |  |    R1        |`,
+    `|              |  |              |  |              |`,
+    `|              |  |              |  |        L2    |`,
+    `|  . L2!!R2.   |  |  L2------R2  |  |  .       R2  |`,
+  ]
+}
+
 // The rows and columns of the cells that are wanted.
 fn cells_where(is_wanted: fn(Int, Int) -> Bool) -> Set<(Int, Int)> {
   var cells = Set<(Int, Int)>()
@@ -73,10 +88,10 @@ fn cells_where(is_wanted: fn(Int, Int) -> Bool) -> Set<(Int, Int)> {
   cells
 }
 
-// Where these arms are drawn when they're the only ones.
+// Where these arms are drawn when they're tangled, and are the only ones.
 fn cells_of(frame: Frame, hold: Hold) -> Set<(Int, Int)> {
   bare = picture_of(Frame { spots: frame.spots })
-  alone = picture_of(Frame { spots: frame.spots, holds: [hold] })
+  alone = picture_of(Frame { spots: frame.spots, holds: [hold], move: :dosido(:partners) })
   cells_where((row, column) => alone.cells[row][column] != bare.cells[row][column])
 }
 
@@ -85,6 +100,8 @@ fn breaks_a_rule(frame: Frame, hold: Hold) -> Bool {
   (a, b) = (frame.spot(hold.first.dancer), frame.spot(hold.second.dancer))
   hands.count(hand => hand == hold.first or hand == hold.second) > 2
     or (a.x - b.x).pow(2) + (a.y - b.y).pow(2) > 25
+    or (frame.move is some(:dosido(who))
+      and Dancer.all.any(dancer => hold.has_dancer(dancer) and mate(who, dancer) is not none))
 }
 
 test "a chart marks all the arms that break a rule, and no others" (figures: [Figure]) {
@@ -100,6 +117,19 @@ test "a chart marks all the arms that break a rule, and no others" (figures: [Fi
     // No tangle is hidden behind the dancers.
     drawing = draw([Panel { caption: "", frame }])
     expect (drawing.contains("!") or drawing.contains("**")) == (find_tangle(frame) is not none)
+  }
+}
+
+test "each arm that is held in a dosido shows, on every beat and however short it is" {
+  dosido = Figure { move: :dosido(each(Who.all)) }
+  kept = Figure { move: :turn(each(Who.all), :right), keeps_hands: true }
+  shuffle = each("", "ones cross", "larks cross", "circle left 1")
+  for frame in trace.trace(parse_figures(shuffle) + [kept, dosido]).last_items(8) {
+    picture = picture_of(frame)
+    for hold in frame.holds.filter(hold => breaks_a_rule(frame, hold)) {
+      if Set.of(frame.spots).size < 4 { continue }
+      expect cells_of(frame, hold).any(((row, column)) => picture.cells[row][column] == '!')
+    }
   }
 }
 

@@ -1,6 +1,6 @@
 // Decides whether some figures make a dance. Only `accept` can make a Dance, so the band never
 // plays one that hasn't passed.
-import ./figure { Figure, beats_per_bar }
+import ./figure { Figure, beats_per_bar, mate }
 import ./tangle { Tangle, find_tangle, has_tangle, is_untangled }
 import ./trace { Frame, Spots, bottom_lark, bottom_robin, top_lark, top_robin }
 
@@ -23,6 +23,16 @@ pub type Dance { pub readonly card: Draft, pub readonly frames: List<Frame> }
   // What's danced is what the card says.
   claim @frames == trace.trace(@card.figures)
   claim every frame in @frames { is_untangled(frame) }
+  // On no beat of a dosido on the card does anyone who is named for it hold a hand.
+  claim every at, figure in @card.figures {
+    every beat, frame in @frames {
+      if figure.move is :dosido(who) and trace.is_in_figure(@card.figures, at, beat) {
+        every hold in frame.holds {
+          mate(who, hold.first.dancer) is none and mate(who, hold.second.dancer) is none
+        }
+      }
+    }
+  }
   claim @frames.size > 0 and is_ready_to_go_again(@frames[@frames.size - 1])
 
 // Each couple is where the other began, with each dancer in their own line and their hands free.

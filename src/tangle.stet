@@ -1,11 +1,15 @@
 // Finds what would go wrong on the floor.
-import ./figure { Dancer }
+import ./figure { Dancer, mate }
 import ./trace { Frame, Hand, Hold }
 
 // Two dancers can hold hands along a side of the set, but not from corner to corner.
 const reach = 5
 
-pub type Tangle = collision(Dancer, Dancer) | hand_holds_two(Hand) | out_of_reach(Hold)
+pub type Tangle =
+  | collision(Dancer, Dancer)
+  | hand_holds_two(Hand)
+  | out_of_reach(Hold)
+  | held_in_dosido(Dancer)
 
 spec fn joins(frame: Frame, a: Hand, b: Hand) -> Bool {
   any hold in frame.holds {
@@ -34,10 +38,22 @@ spec fn is_stretched(frame: Frame, hold: Hold) -> Bool {
   (a.x - b.x) * (a.x - b.x) + (a.y - b.y) * (a.y - b.y) > 25
 }
 
+spec fn is_held_in_dosido(frame: Frame, hold: Hold, dancer: Dancer) -> Bool {
+  frame.move is some(:dosido(who))
+    and mate(who, dancer) is not none
+    and (hold.first.dancer == dancer or hold.second.dancer == dancer)
+}
+
+spec fn hinders_dosido(frame: Frame, hold: Hold) -> Bool {
+  is_held_in_dosido(frame, hold, hold.first.dancer)
+    or is_held_in_dosido(frame, hold, hold.second.dancer)
+}
+
 pub spec fn is_untangled(frame: Frame) -> Bool {
   no_hand_holds_two(frame)
     and nobody_collides(frame)
     and every hold in frame.holds { not is_stretched(frame, hold) }
+    and every hold in frame.holds { not hinders_dosido(frame, hold) }
 }
 
 // The frame really has this tangle.
@@ -46,12 +62,17 @@ pub spec fn has_tangle(frame: Frame, tangle: Tangle) -> Bool {
     :collision(a, b) => a != b and frame.spots[Int(a)] == frame.spots[Int(b)]
     :hand_holds_two(hand) => holds_two(frame, hand)
     :out_of_reach(hold) => frame.holds.has(hold) and is_stretched(frame, hold)
+    :held_in_dosido(dancer) => any hold in frame.holds { is_held_in_dosido(frame, hold, dancer) }
   }
 }
 
 pub fn find_tangle(frame: Frame) -> Tangle? {
   claim (result is none) == is_untangled(frame)
   claim if result is some(tangle) { has_tangle(frame, tangle) }
+
+  for hold in frame.holds {
+    if dosido_dancer_of(frame, hold) is some(dancer) { return :held_in_dosido(dancer) }
+  }
 
   if shared_hand(frame) is some(hand) { return :hand_holds_two(hand) }
   if colliding_pair(frame) is some((a, b)) { return :collision(a, b) }
@@ -64,10 +85,19 @@ pub fn is_tangled(frame: Frame, hold: Hold) -> Bool {
     result
       == (holds_two(frame, hold.first)
         or holds_two(frame, hold.second)
-        or is_stretched(frame, hold))
+        or is_stretched(frame, hold)
+        or hinders_dosido(frame, hold))
   }
 
-  shared_hand_of(frame, hold) is not none or not is_in_reach(frame, hold)
+  shared_hand_of(frame, hold) is not none
+    or not is_in_reach(frame, hold)
+    or dosido_dancer_of(frame, hold) is not none
+}
+
+// Returns a dancer in this hold who is dancing a dosido.
+fn dosido_dancer_of(frame: Frame, hold: Hold) -> Dancer? {
+  some(:dosido(who)) = frame.move else return none
+  [hold.first.dancer, hold.second.dancer].first_where(dancer => mate(who, dancer) is not none)
 }
 
 fn shared_hand(frame: Frame) -> Hand? {
@@ -114,5 +144,6 @@ pub fn Tangle.explain(self) -> Text {
     :hand_holds_two(hand) => "{hand.dancer.label}'s {hand.side.name} hand holds two others at once"
     :out_of_reach(hold) =>
       "{hold.first.dancer.label} and {hold.second.dancer.label} are too far apart to hold hands"
+    :held_in_dosido(dancer) => "{dancer.label} has a kept hand, and a dosido needs free hands"
   }
 }

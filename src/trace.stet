@@ -28,8 +28,8 @@ pub fn Hold.has_dancer(self, dancer: Dancer) -> Bool {
   @first.dancer == dancer or @second.dancer == dancer
 }
 
-// The set as it is at the end of one beat.
-pub data Frame { spots: Spots, holds: List<Hold> = [] }
+// The set as it is at the end of one beat, and the move that the beat is part of.
+pub data Frame { spots: Spots, holds: List<Hold> = [], move: Move? = none }
 
 pub fn Frame.spot(self, dancer: Dancer) -> Spot { @spots[Int(dancer)] }
 
@@ -53,9 +53,21 @@ fn Spot.corner(self) -> Spot { Spot { x: 2 * @x.sign(), y: 2 * @y.sign() } }
 // The spot in the middle of the set that is a step in from this place.
 fn Spot.inner(self) -> Spot { Spot { x: @x / 2, y: @y / 2 } }
 
+// This beat of a dance is in the figure that has this position.
+pub spec fn is_in_figure(figures: [Figure], at: Int, beat: Int) -> Bool {
+  figure = figures.get(at) else return false
+  start = figures[..at].sum(each => each.bars()) * beats_per_bar
+  start <= beat < start + figure.bars() * beats_per_bar
+}
+
 // Returns a frame for each beat of the figures. It does just what they say, tangled or not.
 pub fn trace(figures: [Figure]) -> List<Frame> {
   claim result.size == figures.sum(figure => figure.bars()) * beats_per_bar
+  claim every at, figure in figures {
+    every beat, frame in result {
+      if is_in_figure(figures, at, beat) { frame.move == figure.move }
+    }
+  }
 
   var frames = List<Frame>(), before = Frame { spots: starting_spots }
   for figure in figures {
@@ -71,6 +83,7 @@ pub fn trace(figures: [Figure]) -> List<Frame> {
 // they're keeping a hold from corner to corner.
 fn trace_figure(figure: Figure, before: Frame) -> List<Frame> {
   claim result.size == figure.beats()
+  claim every frame in result { frame.move == figure.move }
 
   start = before.places()
   own_holds = holds_of(figure.move, start)
@@ -80,7 +93,7 @@ fn trace_figure(figure: Figure, before: Frame) -> List<Frame> {
   var frames = List<Frame>()
   for beat in 1..=figure.beats() {
     progress = Progress { beat, beats: figure.beats() }
-    var frame = Frame { spots: start }
+    var frame = Frame { spots: start, move: figure.move }
     for dancer in Dancer.all {
       frame.spots[Int(dancer)] = spot_during(figure.move, start, dancer, progress)
     }
@@ -88,7 +101,8 @@ fn trace_figure(figure: Figure, before: Frame) -> List<Frame> {
     if not progress.is_done() {
       frame.holds = all_holds
     } else if figure.keeps_hands {
-      frame = holding_on(frame.spots, own_holds)
+      frame.holds = own_holds
+      frame.spots = spots_to_keep(own_holds, frame.spots)
     }
 
     frames.push(frame)
@@ -97,9 +111,9 @@ fn trace_figure(figure: Figure, before: Frame) -> List<Frame> {
   frames
 }
 
-// The last beat of a figure that keeps these holds. Opposite corners are out of reach, so a pair
-// whose places are there stay in the middle.
-fn holding_on(places: Spots, holds: [Hold]) -> Frame {
+// Where a figure that keeps these holds leaves the dancers. Opposite corners are out of reach, so a
+// pair whose places are there stay in the middle.
+fn spots_to_keep(holds: [Hold], places: Spots) -> Spots {
   var spots = places
   for hold in holds {
     (a, b) = (Int(hold.first.dancer), Int(hold.second.dancer))
@@ -109,7 +123,7 @@ fn holding_on(places: Spots, holds: [Hold]) -> Frame {
     }
   }
 
-  Frame { spots, holds }
+  spots
 }
 
 // How far through a figure the dancers are, counting from beat 1.
