@@ -323,6 +323,27 @@ test "composers who submit at once each get their own turn" with scenarios {
   })
 }
 
+test "twenty new dances push the oldest of them out of the book, and no house dance"
+    with scenarios {
+  with_server(() => {
+    enter("Ann")
+    for number in 1..=20 {
+      lines = "G{number}\ncompose march Dance {number}\nadd {sound_march}\nsubmit\nquit"
+      expect send("G{number}", lines).contains("Accepted!")
+    }
+
+    for number in 1..=20 { _ = hear("Ann", "== \"Dance {number}\"") }
+    rows = send("Ann", "dances").lines()
+    expect rows[0].starts_with("Playing:   \"Dance 20\"")
+
+    var later: List<Text> = [
+      "The Puffins' Reel", "The Last Ferry", "Haar on the Water", "Come Away In",
+    ]
+    for number in 4..=19 { later.push("Dance {number}") }
+    expect rows[1..].map(row => copy row.trim_prefix("Later:     \"").cut('"').0) == later
+  })
+}
+
 type Word = add | change | drop | chart | compose | submit | draft | join | sit | floor | hall | o
 
 test "no line stops the band or ends the connection" (lines: [(Word, Text)]) with scenarios {
