@@ -5,6 +5,7 @@ import ./figure
 
 pub const max_requests = 20
 const max_book_size = 20
+const house_composer = "the band"  // No guest can have this name, since it has a space.
 
 table HouseDance | title: Str          | tune: Tune {
   welcome        | "Come Away In"      | :march
@@ -34,7 +35,7 @@ fn HouseDance.notation(self) -> Str {
 fn HouseDance.dance(self) -> Frozen<Dance> {
   accepted = {
     figures = figure.parse_figures(@notation())
-    dance.accept(Draft { title: @title, composer: "the band", tune: @tune, figures })
+    dance.accept(Draft { title: @title, composer: house_composer, tune: @tune, figures })
   } catch _ {
     panic("the house dances are all sound")
   }
@@ -48,6 +49,15 @@ pub type Programme {
   pub readonly book: List<Frozen<Dance>>,
   is_new: Bool = false,
   is_repeat: Bool = false,
+}
+  // Each house dance is either playing or in the book.
+  claim every house: HouseDance {
+    is_house_dance(@playing, house) or any dance in @book { is_house_dance(dance, house) }
+  }
+  claim @book.size <= 20
+
+spec fn is_house_dance(dance: Dance, house: HouseDance) -> Bool {
+  dance.card.title == house.title and dance.card.composer == house_composer
 }
 
 pub fn Programme.new() -> Programme {
