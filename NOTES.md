@@ -15,6 +15,7 @@ None.
    place until I give it up.
 6. A call scores once at most, and only for the right answer near the beat.
 7. The band plays on, whatever any player sends or fails to read.
+8. Each house dance is always either playing or in the book, whatever guests submit.
 
 ## Other rules
 - The hall holds 500 guests, and a line is at most 1,024 bytes. A longer one ends the connection,
@@ -43,8 +44,9 @@ None.
 - Someone who joins while a figure is being counted in is told its call, and can practice it.
 - Guests who are sitting or standing out hear no calls.
 - Each dance is played twice running, but one from the band's book gives way to a new one after once.
-- A composer may have one dance waiting, and the band 20. A dance then joins the book, which keeps
-  the 20 that were played most recently, with one for each title and composer.
+- A composer may have one dance waiting, and the band 20. A dance then joins the book, which holds
+  20 at most, with one for each title and composer. When it has too many, the guest's dance that was
+  played longest ago goes.
 - There's no limit on submissions for each address.
 - Dancers who keep a hold from corner to corner stay in the middle on that figure's last beat, each
   one spot in from their place, which still counts as theirs. In the next figure everyone moves as

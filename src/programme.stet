@@ -51,14 +51,25 @@ pub type Programme {
   is_repeat: Bool = false,
 }
   // Each house dance is either playing or in the book.
-  claim every house: HouseDance {
-    is_house_dance(@playing, house) or any dance in @book { is_house_dance(dance, house) }
-  }
+  claim every house: HouseDance { is_house_dance(@playing, house) or is_in(@book, house) }
   claim @book.size <= 20
+  // No other dance is the band's, so a full book always has a guest's dance to drop.
+  claim count_by_the_band(@book) + Int(is_by_the_band(@playing)) <= HouseDance.all.size
+  claim every dance in @requests { not is_by_the_band(dance) }
 
 spec fn is_house_dance(dance: Dance, house: HouseDance) -> Bool {
   dance.card.title == house.title and dance.card.composer == house_composer
 }
+
+spec fn is_in(book: [Frozen<Dance>], house: HouseDance) -> Bool {
+  any dance in book { is_house_dance(dance, house) }
+}
+
+spec fn count_by_the_band(book: [Frozen<Dance>]) -> Int {
+  book.count(dance => is_by_the_band(dance))
+}
+
+fn is_by_the_band(dance: Dance) -> Bool { dance.card.composer == house_composer }
 
 pub fn Programme.new() -> Programme {
   var book = HouseDance.all.map(house => house.dance())
@@ -70,6 +81,8 @@ pub type Refusal = one_at_a_time | full
 
 // Adds a dance to the requests, and returns how many are ahead of it.
 pub fn Programme.request(edit self, take dance: Dance) -> Int {
+  require not is_by_the_band(dance)
+
   if @requests.any(other => other.card.composer == dance.card.composer) {
     fail Refusal.one_at_a_time
   }
@@ -87,12 +100,26 @@ pub fn Programme.move_on(edit self) {
     return
   }
 
-  // A revised dance takes the place of its older version.
-  Draft { title, composer, .. } = @playing.card
-  @book.retain(other => (other.card.title, other.card.composer) != (title, composer))
+  drop_older_version(edit @book, @playing.card)
   @book.push(@playing)
   @is_repeat = false
   @is_new = not @requests.is_empty()
   @playing = if @is_new { @requests.remove(0) } else { @book.remove(0) }
-  if @book.size > max_book_size { @book.remove(0) }
+  if @book.size > max_book_size { drop_oldest_guest_dance(edit @book) }
+}
+
+// A revised dance takes the place of its older version.
+fn drop_older_version(edit book: List<Frozen<Dance>>, card: Draft) {
+  claim count_by_the_band(book) <= count_by_the_band(old book)
+
+  book.retain(other => (other.card.title, other.card.composer) != (card.title, card.composer))
+}
+
+// The book is in the order that its dances were last played.
+fn drop_oldest_guest_dance(edit book: List<Frozen<Dance>>) {
+  claim every house: HouseDance { is_in(book, house) == is_in(old book, house) }
+
+  oldest = book.find_where(dance => not is_by_the_band(dance))
+    else panic("a full book has a guest's dance")
+  book.remove(oldest)
 }

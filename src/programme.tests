@@ -46,3 +46,37 @@ test "the requests and the book are both bounded" {
     expect programme.book.size == max_book_size
   }
 }
+
+// Some guests submit a dance each, and then the band plays some times through.
+type Count = Int where 0 <= it <= 45
+data Round { first_guest: Count, guests: Count, times: Count }
+type Rounds = List<Round> where it.size <= 6
+
+test "the book has the house dances, and the guests' that were played last" (rounds: Rounds) {
+  house = HouseDance.all.map(each => each.dance().card)
+  var programme = Programme(), played = List<Text>()
+  for round in [Round { first_guest: 0, guests: 20, times: 34 }] + rounds {
+    for number in round.first_guest..round.first_guest + round.guests {
+      _ = programme.request(composed(HouseDance.welcome.title, "P{number}")) catch Refusal(_) {
+        continue
+      }
+    }
+
+    for _ in 0..round.times {
+      last = programme.playing.card
+      programme.move_on()
+      if not programme.is_repeat and not house.has(last) {
+        played.retain(composer => composer != last.composer)
+        played.push(last.composer)
+      }
+
+      playing = programme.playing.card
+      if not programme.is_new { played.retain(composer => composer != playing.composer) }
+      played = copy played.last_items(if house.has(playing) { 17 } else { 16 })
+
+      book = programme.book.map(each => each.card)
+      expect house.all(card => (card == playing) != book.has(card))
+      expect book.filter(card => not house.has(card)).map(card => card.composer) == played
+    }
+  }
+}
