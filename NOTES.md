@@ -16,6 +16,7 @@ None.
 6. A call scores once at most, and only for the right answer near the beat.
 7. The band plays on, whatever any player sends or fails to read.
 8. Each house dance is always either playing or in the book, whatever guests submit.
+9. While I'm in the hall, nothing but my own answers changes my points.
 
 ## Other rules
 - The hall holds 500 guests, and a line is at most 1,024 bytes. A longer one ends the connection,

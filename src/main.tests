@@ -215,6 +215,50 @@ test "answers are judged against the beat" with scenarios {
   })
 }
 
+const every_command_but_quit: List<Text> = [
+  "compose march Flings",
+  "compose",
+  "add {sound_march}",
+  "change 1 circle left",
+  "draft",
+  "chart",
+  "chart 1",
+  "submit",
+  "submit",
+  "drop",
+  "submit",
+  "hall",
+  "floor",
+  "card",
+  "dances",
+  "figures",
+  "who",
+  "help",
+  "scores",
+  "join",
+  "sit",
+  "sit",
+  "join",
+  "jion",
+  "",
+]
+
+test "no command changes a guest's points, whoever types it" with scenarios {
+  with_server(() => {
+    start_dancing()
+    _ = hear("Ann", "NOW")
+    expect send("Ann", "o").contains("score 3")
+    for line in every_command_but_quit {
+      for name in ["Ann", "Bob"] {
+        expect send(name, "{line}\nscores").contains("Ann          3 points")
+      }
+    }
+
+    _ = send("Bob", "quit")
+    expect send("other", "Ann\nCam\nscores").contains("Ann          3 points")
+  })
+}
+
 test "a flood of answers scores once, and never on the beat" with scenarios {
   with_server(() => {
     start_dancing()
