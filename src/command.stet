@@ -3,7 +3,7 @@ import shared_state
 import ./compose { Mistake }
 import ./dance { Draft }
 import ./figure { Step }
-import ./hall { Hall, Shared }
+import ./hall { Hall, Shared, answer_call, change_hall }
 import ./view
 
 pub const help = """
@@ -44,12 +44,12 @@ fn Session.carry_out(edit self, word: Str, rest: Str) -> Text {
   name = @name
   if rest.is_empty() and Step.from_answer(word) is some(step) {
     now = Clock.monotonic()
-    return shared_state.change(Shared, (hall, _) => hall.answer(name, step, now))
+    return answer_call(name, step, now)
   }
 
   match word {
-    "join" => shared_state.change(Shared, (hall, _) => hall.join(name))
-    "sit" => shared_state.change(Shared, (hall, tx) => hall.sit(edit tx, name))
+    "join" => change_hall((hall, _) => hall.join(name))
+    "sit" => change_hall((hall, tx) => hall.sit(edit tx, name))
     "scores" => shared_state.read(Shared, hall => hall.describe_scores(name))
     "hall" => shared_state.read(Shared, hall => view.hall(hall.floor, name))
     "floor" => shared_state.read(Shared, hall => view.set(hall.floor, name))
@@ -87,7 +87,7 @@ fn Session.revise(edit self, revision: fn(edit Draft) fails Mistake) -> Text {
 
 fn submit(draft: Draft) -> Text {
   accepted = dance.accept(draft) catch flaw { return "Not accepted: {flaw.explain()}." }
-  ahead = shared_state.change(Shared, (hall, tx) => hall.request(edit tx, accepted)) catch refusal {
+  ahead = change_hall((hall, tx) => hall.request(edit tx, accepted)) catch refusal {
     return match refusal {
       :one_at_a_time => "You have a dance coming up already. Try again once it has begun."
       :full => "The band has too many new dances to learn. Try again after the next one."

@@ -51,9 +51,7 @@ pub type Hall {
     step_owed(self, name) is none or step_owed(self, name) == step_for(@floor, name)
   }
   // Points only come from answers, and only the caller asks for those.
-  claim every method except [answer, exit] {
-    every name: Text { points_of(self, name) == points_of(old self, name) }
-  }
+  claim every method except [answer, exit] { has_same_points(old self, self) }
   claim every method except [play_beat, speak] {
     every name: Text { not is_asked_anew(old self, self, name) }
   }
@@ -67,6 +65,16 @@ spec fn has_same_guests(before: Hall, after: Hall) -> Bool {
 }
 
 spec fn points_of(hall: Hall, name: Str) -> Int { hall.guests.get(name)?.tally.points else 0 }
+
+spec fn has_same_points(before: Hall, after: Hall) -> Bool {
+  every name: Text { points_of(after, name) == points_of(before, name) }
+}
+
+spec fn others_keep_points(before: Hall, after: Hall, name: Str) -> Bool {
+  every other: Text {
+    other == name or points_of(after, other) == points_of(before, other)
+  }
+}
 
 spec fn is_asked_anew(before: Hall, after: Hall, name: Str) -> Bool {
   step_owed(after, name) is not none and step_owed(after, name) != step_owed(before, name)
@@ -118,6 +126,33 @@ pub fn new(tempo: Tempo) -> SharedState<Hall> {
   shared_state.new(Hall(tempo, Clock.monotonic()), Hall.visit_tables)
 }
 
+// Makes any change but an answer or a departure. Whatever `change` calls, method or not, it has to
+// be proved to leave everyone's points alone.
+pub fn change_hall<R: Owned, E>(change: fn(edit Hall, edit Tx) -> R fails E) -> R {
+  shared_state.change(Shared, (hall, tx) => {
+    claim has_same_points(old hall, hall)
+
+    change(edit hall, edit tx)
+  })
+}
+
+pub fn answer_call(name: Str, step: Step, now: MonotonicTime) -> Text {
+  shared_state.change(Shared, (hall, _) => {
+    claim others_keep_points(old hall, hall, name)
+    claim points_of(hall, name) >= points_of(old hall, name)
+
+    hall.answer(name, step, now)
+  })
+}
+
+pub fn exit_hall(name: Str) {
+  shared_state.change(Shared, (hall, tx) => {
+    claim others_keep_points(old hall, hall, name) and not hall.guests.has(name)
+
+    hall.exit(edit tx, name)
+  })
+}
+
 // Lets a guest in, unless someone here already has that name.
 pub fn Hall.enter(edit self, name: Str) -> Bool {
   claim result == not (old @guests).has(name)
@@ -133,10 +168,7 @@ pub fn Hall.enter(edit self, name: Str) -> Bool {
 pub fn Hall.exit(edit self, edit tx: Tx, name: Str) {
   claim only_departs(old @floor, @floor, name)
   claim not @guests.has(name)
-  claim every other: Text {
-    other == name or points_of(self, other) == points_of(old self, other)
-  }
-
+  claim others_keep_points(old self, self, name)
   claim every other: Text {
     other == name or step_owed(self, other) == step_owed(old self, other)
   }

@@ -9,7 +9,7 @@ import tasks
 import server/listener
 import ./command { Session }
 import ./floor { Floor }
-import ./hall { Hall, Shared, Tempo }
+import ./hall { Hall, Shared, Tempo, change_hall }
 import ./talk
 
 // The claims on Hall say what each of its methods may do. These say that no command goes round
@@ -25,6 +25,10 @@ claim never uses Hall.answer except [Session.run]
 claim never uses Hall.sit except [Session.run, Hall.exit]
 claim never uses Floor.arrive except [Hall.join]
 claim never uses Floor.depart except [Hall.sit]
+
+// Nor does anything change the hall without a proof of what that does to the points.
+claim never uses shared_state.change except [change_hall, hall.answer_call, hall.exit_hall]
+claim never uses shared_state.change_with
 
 data Options is cli.Cli {
   listen: net.Address,  // where players connect
@@ -51,6 +55,6 @@ fn main() {
 // Each beat is timed from the one before, so after a stall the band doesn't rush to catch up.
 fn play() {
   while tasks.sleep(shared_state.read(Shared, hall => hall.beat_length())) is :woke {
-    shared_state.change(Shared, (hall, tx) => hall.play_beat(edit tx, Clock.monotonic()))
+    change_hall((hall, tx) => hall.play_beat(edit tx, Clock.monotonic()))
   }
 }

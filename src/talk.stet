@@ -4,7 +4,7 @@ import shared_state
 import tasks
 import server/listener
 import ./command { Reply, Session }
-import ./hall { Hall, Shared, news_for }
+import ./hall { Hall, Shared, change_hall, exit_hall, news_for }
 
 const max_guests = 500
 const max_line_size = 1024
@@ -20,10 +20,6 @@ pub const options: listener.Options = listener.Options {
 
 // However the connection ends, even in a panic, its Visit is dropped, and that runs the cleanup.
 unique type Visit { name: Text } cleanup exit_hall(name)
-
-fn exit_hall(name: Str) {
-  shared_state.change(Shared, (hall, tx) => hall.exit(edit tx, name))
-}
 
 pub fn handle_connection(edit connection: listener.Connection) {
   // A connection only speaks for the guest that it let in.
@@ -42,7 +38,7 @@ pub fn handle_connection(edit connection: listener.Connection) {
 
     // Whatever is in the outbox happened before the command ended, so it goes before the reply.
     if has_news(visit.name) {
-      outbox = shared_state.change(Shared, (hall, _) => hall.take_outbox(visit.name))
+      outbox = change_hall((hall, _) => hall.take_outbox(visit.name))
       connection.send(outbox.text)
       if outbox.is_last { return }
     }
@@ -63,7 +59,7 @@ fn admit(edit connection: listener.Connection) -> Visit {
     connection.mark_idle()
     line = connection.read_line(max_line_size)
     if parse_name(line) is some(name) {
-      if shared_state.change(Shared, (hall, _) => hall.enter(name)) { return Visit { name } }
+      if change_hall((hall, _) => hall.enter(name)) { return Visit { name } }
       connection.send("{name} is here already. What else are you called?\n")
     } else {
       connection.send("A name is 1 to {max_name_size} letters or digits. What's yours?\n")
