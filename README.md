@@ -55,13 +55,16 @@ strathspey has 32. This draft keeps hold of a hand that the next figure needs:
     add circle left; ones cast
     submit
 
+A hold from corner to corner can be kept too, as in `wheel right keep; wheel right`, so long as the
+next figure doesn't send that pair back to their corners. A dosido needs free hands.
+
 ## How sure it is
 ### Dances
 Each dance is checked as it's submitted. The check is **proved** to accept it if these all hold,
 and to refuse it otherwise:
 - Its figures fill the tune exactly.
-- On every beat of its trace, no hand holds two others, no two dancers share a spot, and joined
-  hands are within 5 spots.
+- On every beat of its trace, no hand holds two others, no two dancers share a spot, joined
+  hands are within 5 spots, and nobody who is named for a dosido holds a hand during it.
 - Its trace ends with each couple in the other's starting place, and all hands free.
 
 A tangle that the check names is really in the trace, and the band can only play a dance that has
@@ -69,8 +72,9 @@ passed.
 
 The proof stops at the trace. That a trace is made without a panic, and has the places and hands
 that `figures` describes, is **only tested**, for each figure from each of the 24 ways to stand.
-Carrying kept hands into the next figure is tested on generated dances, as is that a chart marks all
-the tangled arms and no others. Reading what a composer types is tested on samples.
+Carrying kept hands into the next figure is tested on generated dances, as are who stays in the
+middle to keep them, and that a chart marks all the tangled arms and no others. Who a figure names,
+and reading what a composer types, are tested on samples.
 
 ### The lines
 **Proved,** for every method of the hall:
@@ -94,16 +98,20 @@ that the lines shrink again.
 - It stays open for you until the figure's first beat is over, unless you answer, sit or go home.
   An answer that's over a beat early doesn't close it.
 - An answer scores just when it's that step, the call is still open for you, and it's within a beat
-  of the figure's start. Scoring closes the call for you, and nothing else changes your points
-  while you're in the hall.
+  of the figure's start. Scoring closes the call for you.
+
+**Proved,** for every change to the hall, whether or not a method makes it: while you're in the
+hall, only an answer in your name changes your points, and it never lowers them.
 
 **Only tested:** how many points an answer earns, runs, practice, who a figure names, the words of
-the calls, and that the hall is given the right time.
+the calls, which lines count as answers, and that the hall is given the right time.
 
 ### The band
 **Proved:** working out a beat always ends, and never panics, whatever guests have done, short of
-running out of memory or seating 2^63 couples.
+running out of memory or seating 2^63 couples. Each house dance, known by its title and composer, is
+always either playing or in the book, and the book never holds more than 20 dances.
 
-**Only tested:** the order of dances, the charts, and that the band keeps playing with 500 guests,
-odd input or a client that stops reading. A command isn't proved not to panic, but if one did, it
-would end only its own connection.
+**Only tested:** the order of dances, which guest's dance a full book drops, that a house dance keeps
+its figures, the charts, and that the band keeps playing with 500 guests, odd input or a client that
+stops reading. A command isn't proved not to panic, but if one did, it would end only its own
+connection.
