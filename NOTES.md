@@ -1,7 +1,10 @@
 # Notes
 
 ## Open questions about the spec
-None.
+- May an open ask choose its role? The ticket only gives `ask` alone, so for now that asker is the
+  lark, and `ask as robin` gets how to type the command.
+- Does "You've asked Bob already this time through." outlast a guest? For now it doesn't: once
+  either of the two has gone home, whoever takes their name is a new guest, and may ask or be asked.
 
 ## Rules that must always hold
 1. A dance is accepted only if it fills its tune exactly.
@@ -11,12 +14,16 @@ None.
 3. In an accepted dance, no hand holds two others at once, joined hands are within reach, nobody
    dances a dosido while holding a hand, and no two dancers stand on one spot.
 4. Nobody's arrival or departure moves me in the middle of a figure.
-5. If I ask to dance, I come in at an end of the lines the next time the tune starts, and I keep my
-   place until I give it up.
+5. If I join, I come in at an end of the lines the next time the tune starts, and I keep my place
+   until I give it up, by sitting, going home or keeping a promise.
 6. A call scores once at most, and only for the right answer near the beat.
 7. The band plays on, whatever any player sends or fails to read.
 8. Each house dance is always either playing or in the book, whatever guests submit.
 9. While I'm in the hall, nothing but my own answers changes my points.
+10. I'm only ever promised to one guest at a time, and only when we've both agreed.
+11. If our promise stands when the lines change, we dance as partners, whoever else comes or goes.
+12. No ask, answer or promise moves anyone before the tune ends, or gives anyone the same neighbors
+    twice running.
 
 ## Other rules
 - The hall holds 500 guests, and a line is at most 1,024 bytes. A longer one ends the connection,
@@ -30,8 +37,8 @@ None.
   comes back in going the other way.
 - The band vamps for four bars before each time through. The lines change as that begins, so anyone
   who joins during it waits for the next one.
-- Newcomers pair up in order of arrival. An odd one partners a lone player who is about to dance at
-  an end, or else a stand-in.
+- Newcomers who aren't promised pair up in order of arrival. An odd one partners a lone player who
+  is about to dance at an end, even one who has just been left behind, or else a stand-in.
 - Someone who gives up a place and joins again within one time through comes in at the foot,
   opposite stand-ins, so that rule 2 holds. Their partner is the newcomer that they pair up with,
   or else a stand-in.
@@ -59,3 +66,32 @@ None.
 - A title has at most 40 printable characters. A draft can't run past the end of its tune, and
   `compose` throws the old draft away.
 - Nothing is saved, for now, so a restart forgets every guest and their dances.
+
+### Asks and promises
+- Any guest may ask or be asked. The asker is the lark, unless they add `as robin`. `as lark` is
+  allowed too.
+- Asking by name someone whom you could say yes to is a yes, and their choice of role stands. It
+  doesn't count as having asked them.
+- `ask` alone says yes to the oldest open ask that isn't your own or your partner's, and otherwise is
+  an open ask. It never answers an ask that was made by name. An open ask can't be turned down.
+- A guest has one ask at most. A new one replaces it, and is then the newest. It ends when they type
+  `sit`, even if they're sitting already, or when either guest goes home or is promised. Otherwise
+  it lapses as the lines change for the second time.
+- The asker is told that their ask has lapsed when it does, or when the guest asked goes home or
+  promises another. The guest asked is never told that an ask has ended.
+- A refusal changes nothing, and is the first of these that applies: a malformed line or name, a
+  guest who isn't here, yourself, no ask to answer, you're promised, they're promised, you're
+  partners in the lines already, and you've asked them already since the lines last changed. Being
+  partners never stops a no, and having asked never stops a yes.
+- When a promise is made, whichever of the two was sitting joins, the asker first. After the promise
+  they're told all that `join` would tell them. One who has a place dances and scores there until
+  the tune ends.
+- When the lines change, stand-ins take any places that a promised pair had, and the promise is over.
+  They come in at an end as one couple, in their roles, with their points and runs. If either had a
+  place during that time through, that's at the foot, opposite stand-ins.
+- A partner who's left behind keeps their couple and role, and is told just before the new time
+  through is announced. Partners who are both promised to others aren't left behind.
+- If either sits or goes home first, the promise is off. The other is told, and keeps their place or
+  their turn on the waiting list.
+- As a time through begins, a player whose partner is a stand-in is told how to find one, unless
+  they have an ask of their own. That includes one who is standing out.
