@@ -8,11 +8,17 @@ import ./trace { Frame }
 // The band vamps for four bars before each time through, while the new sets form.
 pub const intro_beats = 4 * beats_per_bar
 
+// Two players who will come in as a couple when the lines next change.
+pub data Promise { lark: Text, robin: Text }
+
+pub fn Promise.involves(self, name: Str) -> Bool { @lark == name or @robin == name }
+
 pub type Floor {
   pub readonly lines: Lines = Lines(),
   pub readonly dance: Frozen<Dance>,
-  pub readonly beat: Int = -intro_beats,  // The tune begins on beat 0.
-  pub readonly waiting: List<Text> = [],  // Those who will come in the next time it begins.
+  pub readonly beat: Int = -intro_beats,      // The tune begins on beat 0.
+  pub readonly waiting: List<Text> = [],      // Those who will come in the next time it begins.
+  pub readonly promises: List<Promise> = [],  // The oldest is first.
 }
   claim -intro_beats <= @beat < @dance.frames.size
   // Nobody has two places, or has one and is waiting for another.
@@ -65,7 +71,26 @@ pub fn Floor.arrive(edit self, name: Str) -> Bool {
   true
 }
 
-// A stand-in takes over at once, from the very spot that the player is on.
+pub fn Floor.is_promised(self, name: Str) -> Bool {
+  @promises.any(promise => promise.involves(name))
+}
+
+pub fn Floor.promised_to(self, name: Str) -> Text? {
+  promise = try @promises.first_where(each => each.involves(name))
+  if promise.lark == name { promise.robin } else { promise.lark }
+}
+
+// Until the lines change, each of the two stays in their place or on the waiting list.
+pub fn Floor.add_promise(edit self, promise: Promise) {
+  proved require promise.lark != promise.robin
+  proved require not @is_promised(promise.lark) and not @is_promised(promise.robin)
+  proved require @part_of(promise.lark) is not :watching
+  proved require @part_of(promise.robin) is not :watching
+
+  @promises.push(promise)
+}
+
+// A stand-in takes over at once, from the very spot that the player is on. Any promise is off.
 pub fn Floor.depart(edit self, name: Str) {
   claim only_departs(old self, self, name)
   claim @part_of(name) is :watching
@@ -74,6 +99,7 @@ pub fn Floor.depart(edit self, name: Str) {
   }
 
   @waiting.retain(other => other != name)
+  @promises.retain(promise => not promise.involves(name))
   @lines.stand_in_for(name)
 }
 
@@ -99,10 +125,26 @@ pub fn Floor.start_again(edit self, take dance: Frozen<Dance>) {
     (@part_of(name) is :watching) == ((old self).part_of(name) is :watching)
   }
 
-  @lines.move_on(@waiting)
+  // Those who are promised give up their places, and come in as if they had rejoined. Newcomers
+  // pair up in order, so they go ahead of the others, where an odd one can't split them.
+  promised = names_in(@promises)
+  @lines = @lines.without(promised)
+  @lines.move_on(promised + @waiting.filter(name => not promised.has(name)))
   @waiting.clear()
+  @promises.clear()
   @dance = dance
   @beat = -intro_beats
+}
+
+// Lists each lark, followed by their robin.
+fn names_in(promises: [Promise]) -> List<Text> {
+  var names = List<Text>()
+  for promise in promises {
+    names.push(promise.lark)
+    names.push(promise.robin)
+  }
+
+  names
 }
 
 // How every set looks on this beat.

@@ -76,3 +76,55 @@ test "arrivals and departures never move anyone else" (events: List<Event>) {
     }
   }
 }
+
+fn Floor.change_lines(edit self) {
+  @finish_tune()
+  @start_again(@dance)
+}
+
+fn Floor.has_couple(self, lark: Str?, robin: Str?) -> Bool {
+  @lines.couples.any(couple => couple.player(:lark) == lark and couple.player(:robin) == robin)
+}
+
+test "a promised pair come in together, wherever they are on the waiting list" {
+  var floor = Floor(Programme().playing)
+  for _ in 0..each(0..2) { floor.change_lines() }
+  waiting = names[..each(4, 5)]
+  for name in waiting { _ = floor.arrive(name) }
+  var others = copy waiting
+  lark = others.remove(each(0..4))
+  robin = others.remove(each(0..3))
+  floor.add_promise(Promise { lark, robin })
+  expect floor.waiting == waiting
+
+  floor.change_lines()
+  expect floor.has_couple(lark, robin) and floor.has_couple(others[0], others[1])
+  expect waiting.all(name => floor.part_of(name) is :dancing(_, _)) and floor.promises.is_empty()
+}
+
+test "a promised pair keep their places until the tune ends, and then come in at the foot" {
+  var floor = full_floor()
+  for _ in 0..each(0..2) { floor.change_lines() }
+  robin = names[each(2..14)]
+  before = copy floor.lines
+  floor.add_promise(Promise { lark: "B", robin })
+  floor.finish_tune()
+  expect floor.lines == before
+
+  floor.change_lines()
+  foot = floor.lines.couples.size - 2
+  expect floor.lines.players_in(foot, foot + 2) == ["B", robin]
+  expect floor.part_of("B") == :dancing(foot, :lark_two)
+  expect floor.part_of(robin) == :dancing(foot, :robin_two)
+  expect floor.has_couple("A", none)
+}
+
+test "a departure calls a promise off, and the other keeps their turn" {
+  var floor = Floor(Programme().playing)
+  for name in names[..4] { _ = floor.arrive(name) }
+  floor.add_promise(Promise { lark: "D", robin: "B" })
+  floor.depart("D")
+  expect floor.promises.is_empty() and floor.arrive("D")
+  floor.change_lines()
+  expect floor.has_couple("A", "B") and floor.has_couple("C", "D")
+}

@@ -99,6 +99,12 @@ pub fn Lines.stand_in_for(edit self, name: Str) {
   }
 }
 
+// Returns these lines as they would be if each of these players gave up any place that they have.
+pub fn Lines.without(take self, names: [Text]) -> Lines {
+  for name in names { @stand_in_for(name) }
+  self
+}
+
 // The id of the couple that this one is in a set with.
 spec fn neighbors_id(lines: Lines, at: Int) -> Int? {
   if 0 <= at < lines.couples.size and lines.neighbors_of(at) is some(other) {
