@@ -3,12 +3,16 @@ import shared_state
 import ./compose { Mistake }
 import ./dance { Draft }
 import ./figure { Step }
-import ./hall { Hall, Shared, answer_call, change_hall }
+import ./hall { Hall, Refusal, Shared, answer_call, change_hall }
+import ./lines { Role }
 import ./view
+
+pub const max_name_size = 12
 
 pub const help = """
   Dance:    join       take a place in the lines   sit       hand it to a stand-in
             KEY        answer a call, on NOW       scores    who is dancing best
+  Partner:  ask NAME [as robin]                    no NAME   turn them down
   Look:     hall       the two lines               floor     your set, on this beat
             card       this dance's figures        dances    what the band will play
   Compose:  figures    what you can use            compose TUNE TITLE    start anew
@@ -37,7 +41,12 @@ pub fn Session.run(edit self, line: Str) -> Reply {
   if word.is_empty() { return :nothing }
   if word == "quit" { return :goodbye }
 
-  :say(@carry_out(word, rest) catch Mistake(mistake) { mistake.advice })
+  :say(@carry_out(word, rest) catch problem {
+    match problem {
+      Mistake(mistake) => mistake.advice
+      Refusal(refusal) => refusal.explain()
+    }
+  })
 }
 
 fn Session.carry_out(edit self, word: Str, rest: Str) -> Text {
@@ -50,6 +59,14 @@ fn Session.carry_out(edit self, word: Str, rest: Str) -> Text {
   match word {
     "join" => change_hall((hall, _) => hall.join(name))
     "sit" => change_hall((hall, tx) => hall.sit(edit tx, name))
+    "ask" => {
+      (other, role) = parse_ask(rest) else return "Type ask NAME or ask NAME as robin."
+      change_hall((hall, tx) => hall.ask(edit tx, name, other, role))
+    }
+    "no" => {
+      asker = parse_name(rest) else return "Type no NAME, to turn down someone who has asked you."
+      change_hall((hall, tx) => hall.say_no(edit tx, name, asker))
+    }
     "scores" => shared_state.read(Shared, hall => hall.describe_scores(name))
     "hall" => shared_state.read(Shared, hall => view.hall(hall.floor, name))
     "floor" => shared_state.read(Shared, hall => view.set(hall.floor, name))
@@ -96,4 +113,22 @@ fn submit(draft: Draft) -> Text {
 
   if ahead == 0 { return "Accepted! Yours is the next dance." }
   "Accepted! The band has {ahead.with_noun("new dance", "new dances")} to play before yours."
+}
+
+// Everyone sees a name, so it has no spaces or controls, and just one spelling: "aNN" is "Ann".
+pub fn parse_name(line: [u8]) -> Text? {
+  word = line.trim()
+  if not 1 <= word.size <= max_name_size { return none }
+  if not word.all(byte => byte.is_letter() or byte.is_digit()) { return none }
+  concat([word[..1].upper_ascii(), word[1..].lower_ascii()]).into_text()
+}
+
+// Reads "Bob" or "Bob as robin", and returns who is asked and the asker's role.
+fn parse_ask(text: Str) -> (Text, Role)? {
+  lowered = text.lower_ascii()
+  match lowered.words().list() {
+    [other] => (try parse_name(other), :lark)
+    [other, "as", role] => (try parse_name(other), try Role.from_name(role))
+    else => none
+  }
 }

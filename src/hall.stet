@@ -6,9 +6,12 @@ import ./call { Ask, Call, Tally, call_stays_open, judge, open_call, warning_bea
 import ./dance { Dance }
 import ./figure { Step }
 import ./floor { Floor, has_started_again, is_one_beat_on, keeps_places, only_departs }
-import ./lines { Lines }
+import ./invitation { Invitation, Invitations }
+import ./lines { Lines, Role }
 import ./programme { Programme }
 import ./view
+
+part asking
 
 const max_outbox_size = 16 << 10  // A guest who falls further behind than this is disconnected.
 const leaders_shown = 10
@@ -30,6 +33,7 @@ pub type Hall {
   tempo: Tempo,
   beat_began: MonotonicTime,
   guests: Table<Text, Guest> = Table(),
+  invitations: Invitations = Invitations(),
 }
   // Only the band moves anyone. Whatever a guest does, the same dancers or their stand-ins are in
   // the same places, on the same beat of the same dance.
@@ -120,7 +124,10 @@ pub fn Hall.new(tempo: Tempo, now: MonotonicTime) -> Hall {
   Hall { floor: Floor(programme.playing), programme, tempo, beat_began: now }
 }
 
-fn Hall.visit_tables(edit self, edit visitor: Visitor) { @guests.visit(edit visitor) }
+fn Hall.visit_tables(edit self, edit visitor: Visitor) {
+  @guests.visit(edit visitor)
+  @invitations.visit_tables(edit visitor)
+}
 
 pub fn new(tempo: Tempo) -> SharedState<Hall> {
   shared_state.new(Hall(tempo, Clock.monotonic()), Hall.visit_tables)
@@ -174,6 +181,8 @@ pub fn Hall.exit(edit self, edit tx: Tx, name: Str) {
   }
 
   _ = @sit(edit tx, name)
+  @end_invitations(edit tx, name)
+  @invitations.forget(name)
   @guests.remove(name)
 }
 
@@ -213,6 +222,7 @@ pub fn Hall.sit(edit self, edit tx: Tx, name: Str) -> Text {
 
   part = @floor.part_of(name)
   @floor.depart(name)
+  @invitations.end_from(name)
   @guests.at_to_edit(name).tally.excuse()
   if part is :dancing(ones, _) {
     for other in @floor.lines.players_in(ones, ones + 2) {
@@ -278,6 +288,7 @@ pub fn Hall.play_beat(edit self, edit tx: Tx, now: MonotonicTime) {
 
   proof call_stays_open(@floor.dance, @floor.beat)
   if @floor.is_on_last_beat() {
+    @settle_asks(edit tx)
     @programme.move_on()
     @floor.start_again(@programme.playing)
     @announce(edit tx)

@@ -62,6 +62,12 @@ pub fn Lines.seat_of(self, name: Str) -> Seat? {
   Seat { couple, role: if @couples[couple].lark == name { :lark } else { :robin } }
 }
 
+// Returns none if this player has no place, or is beside a stand-in.
+pub fn Lines.partner_of(self, name: Str) -> Str? {
+  seat = try @seat_of(name)
+  @couples[seat.couple].player(if seat.role is :lark { :robin } else { :lark })
+}
+
 // Returns the players in the couples from `start` up to `end`.
 pub fn Lines.players_in(self, start: Int, end: Int) -> List<Text> {
   var names = List<Text>()

@@ -309,6 +309,65 @@ test "a guest who stops reading is dropped, and the band plays on" with scenario
   })
 }
 
+fn enter_all(names: [Str]) {
+  for name in names { enter(name) }
+}
+
+// Returns all that a guest has been told and has yet to hear.
+fn catch_up(name: Str) -> Text { send(name, "who").cut_text("Here tonight").0 }
+
+// Waits for the lines to change, without hearing anything on a guest's behalf.
+fn change_lines() {
+  enter("Onlooker")
+  _ = hear("Onlooker", "==")
+  close("Onlooker")
+}
+
+test "a guest who is turned down can't ask again until the lines change" with scenarios {
+  with_server(() => {
+    enter_all(["Ann", "Bob"])
+    expect send("Ann", "ask Bob") == "You've asked Bob to dance.\n"
+    expect hear("Bob", "Ann") == "Ann asks you to dance. Type yes Ann or no Ann.\n"
+    expect send("Bob", "no Ann") == "You turn Ann down.\n"
+    expect hear("Ann", "Bob") == "Bob says no, thank you.\n"
+    expect send("Ann", "ask Bob") == "You've asked Bob already this time through.\n"
+    expect send("Bob", "no Ann") == "Ann hasn't asked you.\n"
+
+    _ = hear("Ann", "==")
+    expect send("Ann", "ask Bob") == "You've asked Bob to dance.\n"
+    expect catch_up("Bob").count("Ann asks you") == 1
+  })
+}
+
+test "an ask lapses as the lines change for the second time" with scenarios {
+  with_server(() => {
+    enter_all(["Cat", "Dan"])
+    _ = send("Cat", "ask Dan")
+    change_lines()
+    expect not catch_up("Cat").contains("lapsed")
+    change_lines()
+    expect catch_up("Cat").starts_with("Your ask has lapsed.\n==")
+    expect send("Dan", "no Cat").ends_with("==\nCat hasn't asked you.\n")
+  })
+}
+
+test "an ask ends when either guest goes home, and a new guest inherits none of it" with scenarios {
+  with_server(() => {
+    enter_all(["Ann", "Bob"])
+    _ = send("Ann", "ask Bob")
+    close("Bob")
+    expect hear("Ann", "ask") == "Your ask has lapsed.\n"
+    enter("Bob")
+    expect send("Bob", "no Ann") == "Ann hasn't asked you.\n"
+    expect send("Ann", "ask Bob") == "You've asked Bob to dance.\n"
+
+    close("Ann")
+    enter("Ann")
+    expect send("Bob", "no Ann").ends_with("Ann hasn't asked you.\n")
+    expect send("Ann", "ask Bob") == "You've asked Bob to dance.\n"
+  })
+}
+
 const sound_march = "wheel right; wheel left; neighbors swing; twos lead"
 
 test "a dance is refused until it's mended, and is then the next one called" with scenarios {

@@ -3,12 +3,11 @@ import net
 import shared_state
 import tasks
 import server/listener
-import ./command { Reply, Session }
+import ./command { Reply, Session, max_name_size, parse_name }
 import ./hall { Hall, Shared, change_hall, exit_hall, news_for }
 
 const max_guests = 500
 const max_line_size = 1024
-const max_name_size = 12
 
 pub const options: listener.Options = listener.Options {
   max_connections: max_guests,
@@ -65,14 +64,6 @@ fn admit(edit connection: listener.Connection) -> Visit {
       connection.send("A name is 1 to {max_name_size} letters or digits. What's yours?\n")
     }
   }
-}
-
-// Everyone sees a name, so it has no spaces or controls, and just one spelling: "aNN" is "Ann".
-fn parse_name(line: [u8]) -> Text? {
-  word = line.trim()
-  if not 1 <= word.size <= max_name_size { return none }
-  if not word.all(byte => byte.is_letter() or byte.is_digit()) { return none }
-  concat([word[..1].upper_ascii(), word[1..].lower_ascii()]).into_text()
 }
 
 // The listener calls this whenever a connection ends, unless handle_connection returned normally.

@@ -1,0 +1,57 @@
+// Who has asked whom to dance. Guests call these asks, but in the code an Ask is part of a call.
+import shared_state { Table, Visitor }
+import ./lines { Role }
+
+// `role` is the asker's own.
+pub data Invitation { from: Text, to: Text, role: Role, is_carried_over: Bool = false }
+
+pub type Invitations {
+  pub readonly standing: List<Invitation> = [],  // The oldest is first.
+  asked: Table<Text, Set<Text>> = Table(),  // Whom each guest has asked during this time through.
+}
+
+pub fn Invitations.new() -> Invitations { Invitations {} }
+
+pub fn Invitations.visit_tables(edit self, edit visitor: Visitor) { @asked.visit(edit visitor) }
+
+pub fn Invitations.made_by(self, name: Str) -> Invitation? {
+  @standing.first_where(each => each.from == name)
+}
+
+// This stays true for the rest of the time through, even if the invitation ends.
+pub fn Invitations.has_asked(self, from: Str, to: Str) -> Bool {
+  @asked.get(from) is some(names) and names.has(to)
+}
+
+// Replaces any invitation that the same guest has made.
+pub fn Invitations.add(edit self, invitation: Invitation) {
+  @end_from(invitation.from)
+  @asked.get_or_insert(invitation.from, Set()).add(invitation.to)
+  @standing.push(invitation)
+}
+
+pub fn Invitations.end_from(edit self, name: Str) { @standing.retain(each => each.from != name) }
+
+// Ends the invitations that name this guest, and returns them.
+pub fn Invitations.end_to(edit self, name: Str) -> List<Invitation> {
+  ended = @standing.filter(each => each.to == name)
+  @standing.retain(each => each.to != name)
+  ended
+}
+
+// Whoever next has this name is a new guest, who has neither asked nor been asked.
+pub fn Invitations.forget(edit self, name: Str) {
+  @asked.remove(name)
+  for asker in @asked.keys_where((_, names) => names.has(name)) {
+    @asked.at_to_edit(asker).swap_remove(name)
+  }
+}
+
+// Gets ready for the next time through, and returns the invitations that lapse.
+pub fn Invitations.move_on(edit self) -> List<Invitation> {
+  lapsed = @standing.filter(each => each.is_carried_over)
+  @standing.retain(each => not each.is_carried_over)
+  for edit invitation in @standing { invitation.is_carried_over = true }
+  @asked = Table()
+  lapsed
+}
