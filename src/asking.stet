@@ -8,6 +8,8 @@ pub type Refusal =
   | not_here(Text)
   | yourself
   | not_asked_by(Text)
+  | you_are_promised
+  | promised(Text)
   | partners_already
   | asked_already(Text)
 
@@ -16,19 +18,30 @@ pub fn Refusal.explain(self) -> Text {
     :not_here(name) => "{name} isn't here."
     :yourself => "You can't partner yourself."
     :not_asked_by(name) => "{name} hasn't asked you."
+    :you_are_promised => "You're promised already."
+    :promised(name) => "{name} is promised already."
     :partners_already => "You're partners already."
     :asked_already(name) => "You've asked {name} already this time through."
   }
 }
 
-// Asks another guest to dance, and returns the reply. `role` is the asker's.
+// Asks another guest to dance, and returns the reply. `role` is the asker's. If the other has asked
+// first, this is a yes.
 pub fn Hall.ask(edit self, edit tx: Tx, name: Str, other: Str, role: Role) -> Text {
   @check_is_another_guest(name, other)
   @check_can_pair(name, other)
+  if @invitations.between(other, name) is some(theirs) { return @accept(edit tx, name, theirs) }
   if @invitations.has_asked(name, other) { fail Refusal.asked_already(other) }
   @invitations.add(Invitation { from: name, to: other, role })
   @tell(edit tx, other, "{name} asks you to dance. Type yes {name} or no {name}.")
   "You've asked {other} to dance."
+}
+
+pub fn Hall.say_yes(edit self, edit tx: Tx, name: Str, asker: Str) -> Text {
+  @check_is_another_guest(name, asker)
+  invitation = @invitations.between(asker, name) else fail Refusal.not_asked_by(asker)
+  @check_can_pair(name, asker)
+  @accept(edit tx, name, invitation)
 }
 
 pub fn Hall.say_no(edit self, edit tx: Tx, name: Str, asker: Str) -> Text {
@@ -45,19 +58,48 @@ fn Hall.check_is_another_guest(self, name: Str, other: Str) {
 }
 
 fn Hall.check_can_pair(self, name: Str, other: Str) {
+  if @floor.is_promised(name) { fail Refusal.you_are_promised }
+  if @floor.is_promised(other) { fail Refusal.promised(other) }
   if @floor.lines.partner_of(name) == other { fail Refusal.partners_already }
 }
 
-// Ends this guest's ask, and those of anyone who has asked them.
-fn Hall.end_invitations(edit self, edit tx: Tx, name: Str) {
+// Makes a promise, and returns the reply for the guest who said yes.
+fn Hall.accept(edit self, edit tx: Tx, name: Str, invitation: Invitation) -> Text {
+  asker = invitation.from
+
+  // Their own asks end first, so that neither of them is told that one has lapsed.
+  @invitations.end_from(asker)
   @invitations.end_from(name)
+  @lapse_asks_of(edit tx, asker)
+  @lapse_asks_of(edit tx, name)
+
+  promise = match invitation.role {
+    :lark => Promise { lark: asker, robin: name }
+    :robin => Promise { lark: name, robin: asker }
+  }
+
+  news = "{promise.lark} and {promise.robin} will dance together next time."
+  @tell(edit tx, asker, news)
+  if @join_if_sitting(asker) is some(welcome) { @tell(edit tx, asker, welcome) }
+  reply = if @join_if_sitting(name) is some(welcome) { "{news}\n{welcome}" } else { news }
+  @floor.add_promise(promise)
+  reply
+}
+
+fn Hall.join_if_sitting(edit self, name: Str) -> Text? {
+  if @floor.part_of(name) is :watching { @join(name) } else { none }
+}
+
+// Ends the asks that others have made of this guest, and tells the askers.
+fn Hall.lapse_asks_of(edit self, edit tx: Tx, name: Str) {
   for invitation in @invitations.end_to(name) { @tell(edit tx, invitation.from, lapse_notice) }
 }
 
-// Tells guests what has come of their asks, as the lines are about to change.
+// Tells guests what has come of asks and promises, as the lines are about to change.
 fn Hall.settle_asks(edit self, edit tx: Tx) {
   lapsed = @invitations.move_on()
   for name in @guest_names() {
+    if view.farewell(@floor, name) is some(news) { @tell(edit tx, name, news) }
     if lapsed.any(invitation => invitation.from == name) { @tell(edit tx, name, lapse_notice) }
   }
 }

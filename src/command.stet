@@ -12,7 +12,8 @@ pub const max_name_size = 12
 pub const help = """
   Dance:    join       take a place in the lines   sit       hand it to a stand-in
             KEY        answer a call, on NOW       scores    who is dancing best
-  Partner:  ask NAME [as robin]                    no NAME   turn them down
+  Partner:  ask NAME   ask them to dance           ask NAME as robin     not as lark
+            yes NAME   dance with them next time   no NAME   turn them down
   Look:     hall       the two lines               floor     your set, on this beat
             card       this dance's figures        dances    what the band will play
   Compose:  figures    what you can use            compose TUNE TITLE    start anew
@@ -62,6 +63,10 @@ fn Session.carry_out(edit self, word: Str, rest: Str) -> Text {
     "ask" => {
       (other, role) = parse_ask(rest) else return "Type ask NAME or ask NAME as robin."
       change_hall((hall, tx) => hall.ask(edit tx, name, other, role))
+    }
+    "yes" => {
+      asker = parse_name(rest) else return "Type yes NAME, to dance with someone who has asked you."
+      change_hall((hall, tx) => hall.say_yes(edit tx, name, asker))
     }
     "no" => {
       asker = parse_name(rest) else return "Type no NAME, to turn down someone who has asked you."

@@ -5,7 +5,7 @@ import tasks
 import ./call { Ask, Call, Tally, call_stays_open, judge, open_call, warning_beats }
 import ./dance { Dance }
 import ./figure { Step }
-import ./floor { Floor, has_started_again, is_one_beat_on, keeps_places, only_departs }
+import ./floor { Floor, Promise, has_started_again, is_one_beat_on, keeps_places, only_departs }
 import ./invitation { Invitation, Invitations }
 import ./lines { Lines, Role }
 import ./programme { Programme }
@@ -181,7 +181,7 @@ pub fn Hall.exit(edit self, edit tx: Tx, name: Str) {
   }
 
   _ = @sit(edit tx, name)
-  @end_invitations(edit tx, name)
+  @lapse_asks_of(edit tx, name)
   @invitations.forget(name)
   @guests.remove(name)
 }
@@ -218,6 +218,10 @@ pub fn Hall.sit(edit self, edit tx: Tx, name: Str) -> Text {
   claim only_departs(old @floor, @floor, name)
   claim every other: Text {
     other == name or step_owed(self, other) == step_owed(old self, other)
+  }
+
+  if @floor.promised_to(name) is some(other) {
+    @tell(edit tx, other, "{name} can't dance with you after all.")
   }
 
   part = @floor.part_of(name)

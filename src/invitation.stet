@@ -18,6 +18,12 @@ pub fn Invitations.made_by(self, name: Str) -> Invitation? {
   @standing.first_where(each => each.from == name)
 }
 
+// Returns the invitation from one guest that another may say yes to.
+pub fn Invitations.between(self, from: Str, to: Str) -> Invitation? {
+  invitation = try @made_by(from)
+  if invitation.to == to { invitation } else { none }
+}
+
 // This stays true for the rest of the time through, even if the invitation ends.
 pub fn Invitations.has_asked(self, from: Str, to: Str) -> Bool {
   @asked.get(from) is some(names) and names.has(to)

@@ -341,13 +341,15 @@ test "a guest who is turned down can't ask again until the lines change" with sc
 
 test "an ask lapses as the lines change for the second time" with scenarios {
   with_server(() => {
-    enter_all(["Cat", "Dan"])
+    enter_all(["Ann", "Bob", "Cat", "Dan"])
+    _ = send("Ann", "ask Bob")
     _ = send("Cat", "ask Dan")
     change_lines()
+    expect send("Bob", "yes Ann").contains("Ann and Bob will dance together next time.\n")
     expect not catch_up("Cat").contains("lapsed")
     change_lines()
     expect catch_up("Cat").starts_with("Your ask has lapsed.\n==")
-    expect send("Dan", "no Cat").ends_with("==\nCat hasn't asked you.\n")
+    expect send("Dan", each("yes Cat", "no Cat")).ends_with("==\nCat hasn't asked you.\n")
   })
 }
 
@@ -365,6 +367,126 @@ test "an ask ends when either guest goes home, and a new guest inherits none of 
     enter("Ann")
     expect send("Bob", "no Ann").ends_with("Ann hasn't asked you.\n")
     expect send("Ann", "ask Bob") == "You've asked Bob to dance.\n"
+  })
+}
+
+// Brings two guests into the lines as partners.
+fn seat_couple(lark: Str, robin: Str) {
+  for name in [lark, robin] {
+    enter(name)
+    _ = send(name, "join")
+  }
+
+  change_lines()
+}
+
+// Returns the couples that `hall` shows, from the head down, as in "Ann - ones". A stand-in is `-`.
+fn couples(viewer: Str) -> List<Text> {
+  chart = send(viewer, "hall")
+  rows = chart.cut_text("larks    robins").1 else panic("there's no chart of the hall")
+  var found = List<Text>()
+  for row in rows.lines() {
+    words = row.words().map(word => if word.starts_with("(") { "-" } else { word })
+    if words is [lark, `\/` | `/\` | "..", robin, note, ..] { found.push("{lark} {robin} {note}") }
+  }
+
+  found
+}
+
+test "a promised pair come in as a couple, and other newcomers pair up" with scenarios {
+  with_server(() => {
+    for name in ["Ann", "Cat", "Bob", "Dan"] {
+      enter(name)
+      _ = send(name, "join")
+    }
+
+    _ = send("Ann", "ask bOB as robin")
+    expect send("Bob", "yes ann").ends_with("Bob and Ann will dance together next time.\n")
+    expect catch_up("Ann") == "Bob and Ann will dance together next time.\n"
+    expect send("Dan", "hall")
+      .ends_with("Waiting to come in: Ann, Cat, Bob, Dan\nPromised: Bob and Ann\n")
+
+    change_lines()
+    expect couples("Dan").filter(row => not row.contains("-")) == ["Cat Dan ones", "Bob Ann twos"]
+    expect send("Dan", "hall").ends_with("twos\n")
+  })
+}
+
+test "a promised pair finish the dance where they are, and then leave their partners"
+    with scenarios {
+  with_server(() => {
+    seat_couple("Ann", "Cat")
+    seat_couple("Bob", "Dan")
+    _ = catch_up("Ann")
+    _ = hear("Ann", "NOW")
+    before = couples("Dan")
+    _ = send("Ann", "ask Bob")
+    expect send("Bob", "yes Ann").ends_with("Ann and Bob will dance together next time.\n")
+    expect couples("Dan") == before
+
+    call = hear("Ann", "NOW")
+    key = call.cut('[').1 else panic("there was no call")
+    expect send("Ann", key[..1]).contains("1 in a row")
+    scores = send("Ann", "scores")
+    change_lines()
+    expect send("Ann", "scores").ends_with(scores)
+    expect catch_up("Cat").contains("Ann has gone to dance with Bob.\n==")
+    expect catch_up("Dan").contains("Bob has gone to dance with Ann.\n==")
+
+    after = couples("Dan")
+    expect after.last_items(2) == ["- - ones", "Ann Bob twos"]
+    expect after.any(row => row.starts_with("- Cat")) and after.any(row => row.starts_with("- Dan"))
+  })
+}
+
+test "asking someone who has asked you is a yes, and other asks of you lapse" with scenarios {
+  with_server(() => {
+    enter_all(["Ann", "Bob", "Cat"])
+    for name in ["Ann", "Cat"] { _ = send(name, "ask Bob") }
+    expect not send("Bob", "hall").contains("Waiting")
+
+    // Both were sitting, so both join.
+    for heard in [send("Bob", "ask Cat"), catch_up("Cat")] {
+      expect heard.starts_with("Cat and Bob will dance together next time.\nYou'll come in")
+    }
+
+    expect catch_up("Ann") == "Your ask has lapsed.\n"
+    expect send("Bob", "yes Ann") == "Ann hasn't asked you.\n"
+    expect send("Bob", "ask Ann") == "You're promised already.\n"
+    expect send("Ann", "ask Bob") == "Bob is promised already.\n"
+    change_lines()
+    expect send("Ann", "sit").ends_with("You're sitting already.\n")
+  })
+}
+
+test "a promise is off when one of the two hangs up, and the other keeps their place"
+    with scenarios {
+  with_server(() => {
+    seat_couple("Ann", "Cat")
+    enter("Bob")
+    _ = send("Ann", "ask Bob")
+    expect send("Bob", "yes Ann").contains("will dance together")
+    close("Bob")
+    _ = hear("Ann", "Bob can't dance with you after all.\n")
+    enter("Bob")
+    expect send("Bob", "yes Ann") == "Ann hasn't asked you.\n"
+
+    change_lines()
+    expect not catch_up("Cat").contains("has gone")
+    expect couples("Cat").filter(row => not row.starts_with("- -")) == ["Ann Cat ones"]
+  })
+}
+
+test "a refused ask leaves the one before it standing" with scenarios {
+  with_server(() => {
+    enter_all(["Ann", "Bob"])
+    _ = send("Ann", "ask Bob")
+    expect send("Ann", "ask zed") == "Zed isn't here.\n"
+    expect send("Ann", "ask Ann") == "You can't partner yourself.\n"
+    expect send("Ann", "ask Bob as piper").starts_with("Type ask NAME")
+    expect send("Ann", "yes").starts_with("Type yes NAME")
+    expect send("Ann", "no way Bob").starts_with("Type no NAME")
+    expect send("Bob", "yes Ann").contains("Ann and Bob will dance together next time.\n")
   })
 }
 

@@ -47,6 +47,7 @@ pub fn hall(floor: Floor, viewer: Str) -> Text {
   }
 
   if not floor.waiting.is_empty() { rows.push("Waiting to come in: {floor.waiting.join(", ")}") }
+  for promise in floor.promises { rows.push("Promised: {promise.lark} and {promise.robin}") }
   rows.join("\n")
 }
 
@@ -68,6 +69,13 @@ pub fn set(floor: Floor, viewer: Str) -> Text {
   top = if floor.lines.is_head_out { 1 } else { 0 }
   ones = if floor.part_of(viewer) is :dancing(own, _) { own } else { top }
   "{chart.draw([Panel { caption: bar_of(floor), frame: floor.frame() }])}\n{set_members(floor, ones)}"
+}
+
+// What a player is told if their partner is about to leave them behind.
+pub fn farewell(floor: Floor, player: Str) -> Text? {
+  if floor.is_promised(player) { return none }
+  partner = try floor.lines.partner_of(player)
+  "{partner} has gone to dance with {try floor.promised_to(partner)}."
 }
 
 // What a guest is told as a time through begins.
