@@ -37,6 +37,18 @@ pub fn Hall.ask(edit self, edit tx: Tx, name: Str, other: Str, role: Role) -> Te
   "You've asked {other} to dance."
 }
 
+// Says yes to the oldest open ask that this guest can, or else makes one. Returns the reply.
+pub fn Hall.ask_anyone(edit self, edit tx: Tx, name: Str) -> Text {
+  if @floor.is_promised(name) { fail Refusal.you_are_promised }
+  partner = @floor.lines.partner_of(name)
+  oldest = @invitations.standing.first_where(
+    each => each.to is none and each.from != name and partner != each.from
+  )
+  if oldest is some(invitation) { return @accept(edit tx, name, invitation) }
+  @invitations.add(Invitation { from: name, to: none, role: :lark })
+  "You're looking for a partner."
+}
+
 pub fn Hall.say_yes(edit self, edit tx: Tx, name: Str, asker: Str) -> Text {
   @check_is_another_guest(name, asker)
   invitation = @invitations.between(asker, name) else fail Refusal.not_asked_by(asker)
@@ -102,4 +114,11 @@ fn Hall.settle_asks(edit self, edit tx: Tx) {
     if view.farewell(@floor, name) is some(news) { @tell(edit tx, name, news) }
     if lapsed.any(invitation => invitation.from == name) { @tell(edit tx, name, lapse_notice) }
   }
+}
+
+// This guest is beside a stand-in, and has no ask.
+fn Hall.needs_a_partner(self, name: Str) -> Bool {
+  @floor.lines.partner_of(name) is none
+    and @floor.lines.seat_of(name) is not none
+    and @invitations.made_by(name) is none
 }

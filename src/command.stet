@@ -12,7 +12,7 @@ pub const max_name_size = 12
 pub const help = """
   Dance:    join       take a place in the lines   sit       hand it to a stand-in
             KEY        answer a call, on NOW       scores    who is dancing best
-  Partner:  ask NAME   ask them to dance           ask NAME as robin     not as lark
+  Partner:  ask        ask anyone to dance         ask NAME [as robin]   ask one guest
             yes NAME   dance with them next time   no NAME   turn them down
   Look:     hall       the two lines               floor     your set, on this beat
             card       this dance's figures        dances    what the band will play
@@ -60,8 +60,9 @@ fn Session.carry_out(edit self, word: Str, rest: Str) -> Text {
   match word {
     "join" => change_hall((hall, _) => hall.join(name))
     "sit" => change_hall((hall, tx) => hall.sit(edit tx, name))
+    "ask" if rest.is_empty() => change_hall((hall, tx) => hall.ask_anyone(edit tx, name))
     "ask" => {
-      (other, role) = parse_ask(rest) else return "Type ask NAME or ask NAME as robin."
+      (other, role) = parse_ask(rest) else return "Type ask NAME, ask NAME as robin, or just ask."
       change_hall((hall, tx) => hall.ask(edit tx, name, other, role))
     }
     "yes" => {
@@ -73,7 +74,7 @@ fn Session.carry_out(edit self, word: Str, rest: Str) -> Text {
       change_hall((hall, tx) => hall.say_no(edit tx, name, asker))
     }
     "scores" => shared_state.read(Shared, hall => hall.describe_scores(name))
-    "hall" => shared_state.read(Shared, hall => view.hall(hall.floor, name))
+    "hall" => shared_state.read(Shared, hall => view.hall(hall.floor, hall.invitations, name))
     "floor" => shared_state.read(Shared, hall => view.set(hall.floor, name))
     "card" => shared_state.read(Shared, hall => view.card(hall.floor.dance.card))
     "dances" => shared_state.read(Shared, hall => view.dances(hall.programme))

@@ -33,7 +33,7 @@ pub type Hall {
   tempo: Tempo,
   beat_began: MonotonicTime,
   guests: Table<Text, Guest> = Table(),
-  invitations: Invitations = Invitations(),
+  pub readonly invitations: Invitations = Invitations(),
 }
   // Only the band moves anyone. Whatever a guest does, the same dancers or their stand-ins are in
   // the same places, on the same beat of the same dance.
@@ -310,6 +310,7 @@ fn Hall.announce(edit self, edit tx: Tx) {
     invariant has_same_guests(old self, self)
 
     @tell(edit tx, name, view.announcement(@floor, name))
+    if @needs_a_partner(name) { @tell(edit tx, name, "Type ask to find a partner.") }
   }
 }
 

@@ -2,8 +2,12 @@
 import shared_state { Table, Visitor }
 import ./lines { Role }
 
-// `role` is the asker's own.
-pub data Invitation { from: Text, to: Text, role: Role, is_carried_over: Bool = false }
+pub data Invitation {
+  from: Text,
+  to: Text?,                      // This is none if it's open to anyone.
+  role: Role,                     // The asker's own.
+  is_carried_over: Bool = false,  // The lines have changed since it was made.
+}
 
 pub type Invitations {
   pub readonly standing: List<Invitation> = [],  // The oldest is first.
@@ -21,7 +25,7 @@ pub fn Invitations.made_by(self, name: Str) -> Invitation? {
 // Returns the invitation from one guest that another may say yes to.
 pub fn Invitations.between(self, from: Str, to: Str) -> Invitation? {
   invitation = try @made_by(from)
-  if invitation.to == to { invitation } else { none }
+  if invitation.to is none or invitation.to == to { invitation } else { none }
 }
 
 // This stays true for the rest of the time through, even if the invitation ends.
@@ -32,7 +36,7 @@ pub fn Invitations.has_asked(self, from: Str, to: Str) -> Bool {
 // Replaces any invitation that the same guest has made.
 pub fn Invitations.add(edit self, invitation: Invitation) {
   @end_from(invitation.from)
-  @asked.get_or_insert(invitation.from, Set()).add(invitation.to)
+  if invitation.to is some(to) { @asked.get_or_insert(invitation.from, Set()).add(to) }
   @standing.push(invitation)
 }
 

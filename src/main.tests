@@ -237,6 +237,12 @@ const every_command_but_quit: List<Text> = [
   "scores",
   "join",
   "sit",
+  "ask Ann",
+  "no Bob",
+  "ask Bob as robin",
+  "yes Ann",
+  "sit",
+  "ask",
   "sit",
   "join",
   "jion",
@@ -430,12 +436,33 @@ test "a promised pair finish the dance where they are, and then leave their part
     scores = send("Ann", "scores")
     change_lines()
     expect send("Ann", "scores").ends_with(scores)
-    expect catch_up("Cat").contains("Ann has gone to dance with Bob.\n==")
-    expect catch_up("Dan").contains("Bob has gone to dance with Ann.\n==")
+    (cat, dan) = (catch_up("Cat"), catch_up("Dan"))
+    expect cat.contains("Ann has gone to dance with Bob.\n==")
+    expect dan.contains("Bob has gone to dance with Ann.\n==")
+    for heard in [cat, dan] { expect heard.ends_with("Type ask to find a partner.\n") }
 
     after = couples("Dan")
     expect after.last_items(2) == ["- - ones", "Ann Bob twos"]
     expect after.any(row => row.starts_with("- Cat")) and after.any(row => row.starts_with("- Dan"))
+  })
+}
+
+test "an open ask is taken up by the next guest who asks, unless they're partners" with scenarios {
+  with_server(() => {
+    seat_couple("Ann", "Cat")
+    enter("Bob")
+    for name in ["Ann", "Cat"] {
+      expect send(name, "ask").ends_with("You're looking for a partner.\n")
+    }
+
+    expect send("Cat", "yes Ann") == "You're partners already.\n"
+    expect send("Bob", "no Ann") == "Ann hasn't asked you.\n"
+    expect send("Bob", each("ask", "yes Ann", "ask Ann"))
+      .starts_with("Ann and Bob will dance together next time.\n")
+    expect send("Bob", "hall").lines().last_items(3)
+      == ["Waiting to come in: Bob", "Promised: Ann and Bob", "Looking for a partner: Cat"]
+    _ = hear("Bob", "NOW")
+    expect send("Bob", "o") == "On the beat! (practice)\n"
   })
 }
 
@@ -569,7 +596,22 @@ test "twenty new dances push the oldest of them out of the book, and no house da
   })
 }
 
-type Word = add | change | drop | chart | compose | submit | draft | join | sit | floor | hall | o
+type Word =
+  | add
+  | change
+  | drop
+  | chart
+  | compose
+  | submit
+  | draft
+  | join
+  | sit
+  | floor
+  | hall
+  | o
+  | ask
+  | yes
+  | no
 
 test "no line stops the band or ends the connection" (lines: [(Word, Text)]) with scenarios {
   with_server(() => {
