@@ -517,6 +517,27 @@ test "a refused ask leaves the one before it standing" with scenarios {
   })
 }
 
+test "of the guests who say yes to one ask at once, just one is promised" with scenarios {
+  with_server(() => {
+    enter_all(["Ann", "Bob", "Cat", "Dan"])
+    _ = send("Ann", "ask")
+    lines = [("Bob", "yes Ann"), ("Cat", "ask Ann"), ("Dan", "ask")]
+    replies = simulate(only: [], () => tasks.map(lines, ((name, line)) => send(name, line)))
+    expect replies.count(reply => reply.contains("will dance together")) == 1
+    expect catch_up("Ann").count("will dance together") == 1
+    expect send("Ann", "hall").count("Promised") == 1
+  })
+}
+
+test "two guests who ask each other at once make one promise" with scenarios {
+  with_server(() => {
+    enter_all(["Ann", "Bob"])
+    lines = [("Ann", "ask Bob"), ("Bob", "ask Ann")]
+    _ = simulate(only: [], () => tasks.map(lines, ((name, line)) => send(name, line)))
+    expect send("Ann", "hall").count("Promised") == 1
+  })
+}
+
 const sound_march = "wheel right; wheel left; neighbors swing; twos lead"
 
 test "a dance is refused until it's mended, and is then the next one called" with scenarios {
