@@ -33,7 +33,7 @@ pub fn Hall.ask(edit self, edit tx: Tx, name: Str, other: Str, role: Role) -> Te
   if @invitations.between(other, name) is some(theirs) { return @accept(edit tx, name, theirs) }
   if @invitations.has_asked(name, other) { fail Refusal.asked_already(other) }
   @invitations.add(Invitation { from: name, to: other, role })
-  @tell(edit tx, other, "{name} asks you to dance. Type yes {name} or no {name}.")
+  @tell_of_ask(edit tx, other, name)
   "You've asked {other} to dance."
 }
 
@@ -73,6 +73,15 @@ fn Hall.check_can_pair(self, name: Str, other: Str) {
   if @floor.is_promised(name) { fail Refusal.you_are_promised }
   if @floor.is_promised(other) { fail Refusal.promised(other) }
   if @floor.lines.partner_of(name) == other { fail Refusal.partners_already }
+}
+
+// The whole hall can ask one guest before that guest's task has a turn to send anything. They
+// haven't fallen behind, so they mustn't be disconnected for it.
+fn Hall.tell_of_ask(edit self, edit tx: Tx, name: Str, asker: Str) {
+  line = "{asker} asks you to dance. Type yes {asker} or no {asker}."
+  edit outbox = @guests.at_to_edit(name).outbox
+  outbox.excused_size = min(outbox.excused_size + line.size + 1, room_for_asks)
+  @tell(edit tx, name, line)
 }
 
 // Makes a promise, and returns the reply for the guest who said yes.

@@ -14,6 +14,7 @@ import ./view
 part asking
 
 const max_outbox_size = 16 << 10  // A guest who falls further behind than this is disconnected.
+const room_for_asks = 40 << 10    // This holds one ask from each guest of a full hall.
 const leaders_shown = 10
 const news_added = tasks.Notify.new()
 
@@ -23,7 +24,8 @@ pub shared port Shared = SharedState<Hall>
 pub type Tempo = Int where 25 <= it <= 400
 
 // What a guest has yet to be sent. If `is_last` is set, their connection ends after that.
-pub data Outbox { text: Text = "", is_last: Bool = false }
+// `excused_size` is how much of the text doesn't count toward falling behind.
+pub data Outbox { text: Text = "", is_last: Bool = false, excused_size: Size = 0 }
 
 type Guest { outbox: Outbox = Outbox {}, tally: Tally = Tally() }
 
@@ -416,7 +418,7 @@ pub fn Hall.take_outbox(edit self, name: Str) -> Outbox {
 fn Hall.tell(edit self, edit tx: Tx, name: Str, line: Str) {
   edit outbox = @guests.at_to_edit(name).outbox
   if outbox.is_last { return }
-  outbox.is_last = outbox.text.size + line.size > max_outbox_size
+  outbox.is_last = outbox.text.size + line.size > max_outbox_size + outbox.excused_size
   outbox.text.add(if outbox.is_last { "You fell too far behind the band.\n" } else { "{line}\n" })
   tx.wake_all(news_for(name))
 }

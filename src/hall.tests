@@ -12,6 +12,22 @@ test "an outbox that is never emptied stops growing" {
   expect outbox.is_last and outbox.text.size < max_outbox_size + 100
 }
 
+test "a guest whom the whole hall asks at once isn't dropped, but endless asks can't pile up" {
+  var hall = Hall(100, Clock.monotonic()), tx = Tx.for_test()
+  expect hall.enter("Ann")
+  askers = each(499, 5000)
+  for number in 0..askers {
+    name = number.zero_pad(12)
+    expect hall.enter(name)
+    _ = hall.ask(edit tx, name, "Ann", :lark)
+    hall.exit(edit tx, name)
+  }
+
+  outbox = hall.take_outbox("Ann")
+  expect outbox.is_last == (askers > 499)
+  expect outbox.text.size < max_outbox_size + room_for_asks + 100
+}
+
 test "the tempo scales the beat" { expect Hall(200, Clock.monotonic()).beat_length() == 350ms }
 
 test "the scores show the leaders, and the viewer" {
