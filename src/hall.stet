@@ -184,7 +184,7 @@ pub fn Hall.exit(edit self, edit tx: Tx, name: Str) {
 
   _ = @sit(edit tx, name)
   @lapse_asks_of(edit tx, name)
-  @invitations.forget(name)
+  @invitations.forget(name, @guests.keys())
   @guests.remove(name)
 }
 

@@ -11,7 +11,9 @@ pub data Invitation {
 
 pub type Invitations {
   pub readonly standing: List<Invitation> = [],  // The oldest is first.
-  asked: Table<Text, Set<Text>> = Table(),  // Whom each guest has asked during this time through.
+  // Each (asker, guest asked) of this time through. With a row of names for each asker, a departure
+  // from a full hall could copy more than its connection's memory limit allows.
+  asked: Table<(Text, Text), ()> = Table(),
 }
 
 pub fn Invitations.new() -> Invitations { Invitations {} }
@@ -29,14 +31,12 @@ pub fn Invitations.between(self, from: Str, to: Str) -> Invitation? {
 }
 
 // This stays true for the rest of the time through, even if the invitation ends.
-pub fn Invitations.has_asked(self, from: Str, to: Str) -> Bool {
-  @asked.get(from) is some(names) and names.has(to)
-}
+pub fn Invitations.has_asked(self, from: Str, to: Str) -> Bool { @asked.has((from, to)) }
 
 // Replaces any invitation that the same guest has made.
 pub fn Invitations.add(edit self, invitation: Invitation) {
   @end_from(invitation.from)
-  if invitation.to is some(to) { @asked.get_or_insert(invitation.from, Set()).add(to) }
+  if invitation.to is some(to) { @asked.put((invitation.from, to), ()) }
   @standing.push(invitation)
 }
 
@@ -50,10 +50,10 @@ pub fn Invitations.end_to(edit self, name: Str) -> List<Invitation> {
 }
 
 // Whoever next has this name is a new guest, who has neither asked nor been asked.
-pub fn Invitations.forget(edit self, name: Str) {
-  @asked.remove(name)
-  for asker in @asked.keys_where((_, names) => names.has(name)) {
-    @asked.at_to_edit(asker).swap_remove(name)
+pub fn Invitations.forget(edit self, name: Str, guests: [Text]) {
+  for other in guests {
+    @asked.remove((name, other))
+    @asked.remove((other, name))
   }
 }
 

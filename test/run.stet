@@ -22,6 +22,29 @@ fn ask(client: net.Conn, lines: Str, until: Str) -> Text {
   hear(client, until)
 }
 
+// The whole hall asks one guest, and then everyone leaves their partner for another.
+fn check_promises(clients: [net.Conn]) {
+  for client in clients[2..] { client.add("ask P0z as robin\n".bytes) }
+  for client in clients[2..] { _ = hear(client, "You've asked P0z to dance.") }
+  if ask(clients[0], "who", "Here tonight").count("asks you to dance") != max_guests - 2 {
+    panic("the guest whom everyone asked didn't hear every ask")
+  }
+
+  half = max_guests / 2
+  for lark in 0..half {
+    robin = lark + half
+    if lark > 0 {
+      _ = ask(clients[robin], "ask P{lark}z as robin", "You've asked")
+    }
+
+    _ = ask(clients[lark], "yes P{robin}z", "will dance together")
+  }
+
+  for lark in 0..half {
+    _ = hear(clients[lark + half], ")   L2 P{lark}z   R2 P{lark + half}z")
+  }
+}
+
 fn main() {
   program = Env.get("PROGRAM") else panic("PROGRAM isn't set")
   port = settings.port("PORT") else panic("PORT isn't set")
@@ -44,6 +67,8 @@ fn main() {
   for number in 0..max_guests {
     if lines.count("P{number}z") != 1 { panic("player {number} doesn't have exactly one place") }
   }
+
+  check_promises(clients)
 
   // This is the longest draft that there can be, and its chart is the largest.
   longest = "ones set; ".repeat(15) + "neighbors cross"
