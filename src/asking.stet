@@ -25,9 +25,56 @@ pub fn Refusal.explain(self) -> Text {
   }
 }
 
+spec fn invites(invitation: Invitation, name: Str) -> Bool {
+  invitation.from != name and (invitation.to is none or invitation.to == name)
+}
+
+spec fn is_free(hall: Hall, name: Str) -> Bool {
+  hall.guests.has(name)
+    and every promise in hall.floor.promises { promise.lark != name and promise.robin != name }
+}
+
+spec fn has_no_new_asks(before: Hall, after: Hall) -> Bool {
+  every now in after.invitations.standing {
+    any was in before.invitations.standing {
+      now.from == was.from and now.to == was.to and now.role == was.role
+    }
+  }
+}
+
+spec fn adds_at_most(before: Hall, after: Hall, invitation: Invitation) -> Bool {
+  every each in after.invitations.standing {
+    each == invitation or before.invitations.standing.has(each)
+  }
+}
+
+// This guest was invited, and is now promised to the asker, who has the role that they chose. No
+// other promise is new, and nobody has joined but whichever of the two was sitting.
+spec fn has_accepted(before: Floor, after: Floor, name: Str, invitation: Invitation) -> Bool {
+  asker = invitation.from
+  (lark, robin) = if invitation.role is :lark { (asker, name) } else { (name, asker) }
+  invites(invitation, name)
+    and after.promises == before.promises + [Promise { lark, robin }]
+    and after.waiting
+      == before.waiting
+        + (if before.part_of(asker) is :watching { [asker] } else { [] })
+        + (if before.part_of(name) is :watching { [name] } else { [] })
+}
+
+spec fn has_said_yes(before: Hall, after: Hall, name: Str, asker: Str) -> Bool {
+  any each in before.invitations.standing {
+    each.from == asker and has_accepted(before.floor, after.floor, name, each)
+  }
+}
+
 // Asks another guest to dance, and returns the reply. `role` is the asker's. If the other has asked
 // first, this is a yes.
 pub fn Hall.ask(edit self, edit tx: Tx, name: Str, other: Str, role: Role) -> Text {
+  require @guests.has(name)
+  claim identical(@floor, old @floor) or has_said_yes(old self, self, name, other)
+  claim adds_at_most(old self, self, Invitation { from: name, to: other, role })
+  claim if fails { identical(self, old self) }
+
   @check_is_another_guest(name, other)
   @check_can_pair(name, other)
   if @invitations.between(other, name) is some(theirs) { return @accept(edit tx, name, theirs) }
@@ -39,6 +86,14 @@ pub fn Hall.ask(edit self, edit tx: Tx, name: Str, other: Str, role: Role) -> Te
 
 // Says yes to the oldest open ask that this guest can, or else makes one. Returns the reply.
 pub fn Hall.ask_anyone(edit self, edit tx: Tx, name: Str) -> Text {
+  require @guests.has(name)
+  claim identical(@floor, old @floor) or any each in old @invitations.standing {
+    each.to is none and has_accepted(old @floor, @floor, name, each)
+  }
+
+  claim adds_at_most(old self, self, Invitation { from: name, to: none, role: :lark })
+  claim if fails { identical(self, old self) }
+
   if @floor.is_promised(name) { fail Refusal.you_are_promised }
   partner = @floor.lines.partner_of(name)
   oldest = @invitations.standing.first_where(
@@ -50,6 +105,8 @@ pub fn Hall.ask_anyone(edit self, edit tx: Tx, name: Str) -> Text {
 }
 
 pub fn Hall.say_yes(edit self, edit tx: Tx, name: Str, asker: Str) -> Text {
+  claim if succeeds { has_said_yes(old self, self, name, asker) } else { identical(self, old self) }
+
   @check_is_another_guest(name, asker)
   invitation = @invitations.between(asker, name) else fail Refusal.not_asked_by(asker)
   @check_can_pair(name, asker)
@@ -57,6 +114,8 @@ pub fn Hall.say_yes(edit self, edit tx: Tx, name: Str, asker: Str) -> Text {
 }
 
 pub fn Hall.say_no(edit self, edit tx: Tx, name: Str, asker: Str) -> Text {
+  claim if fails { identical(self, old self) }
+
   @check_is_another_guest(name, asker)
   if @invitations.made_by(asker)?.to != name { fail Refusal.not_asked_by(asker) }
   @invitations.end_from(asker)
@@ -86,6 +145,11 @@ fn Hall.tell_of_ask(edit self, edit tx: Tx, name: Str, asker: Str) {
 
 // Makes a promise, and returns the reply for the guest who said yes.
 fn Hall.accept(edit self, edit tx: Tx, name: Str, invitation: Invitation) -> Text {
+  proved require @invitations.standing.has(invitation) and invites(invitation, name)
+  proved require not @floor.is_promised(name) and not @floor.is_promised(invitation.from)
+  claim has_accepted(old @floor, @floor, name, invitation)
+  claim every each in @invitations.standing { (old @invitations.standing).has(each) }
+
   asker = invitation.from
 
   // Their own asks end first, so that neither of them is told that one has lapsed.
@@ -93,6 +157,9 @@ fn Hall.accept(edit self, edit tx: Tx, name: Str, invitation: Invitation) -> Tex
   @invitations.end_from(name)
   @lapse_asks_of(edit tx, asker)
   @lapse_asks_of(edit tx, name)
+  prove every each in @invitations.standing {
+    each.from != asker and each.from != name and each.to != asker and each.to != name
+  }
 
   promise = match invitation.role {
     :lark => Promise { lark: asker, robin: name }
@@ -107,19 +174,21 @@ fn Hall.accept(edit self, edit tx: Tx, name: Str, invitation: Invitation) -> Tex
   reply
 }
 
-fn Hall.join_if_sitting(edit self, name: Str) -> Text? {
-  if @floor.part_of(name) is :watching { @join(name) } else { none }
-}
-
 // Ends the asks that others have made of this guest, and tells the askers.
 fn Hall.lapse_asks_of(edit self, edit tx: Tx, name: Str) {
+  claim @invitations.standing == (old @invitations.standing).filter(each => each.to != name)
+
   for invitation in @invitations.end_to(name) { @tell(edit tx, invitation.from, lapse_notice) }
 }
 
 // Tells guests what has come of asks and promises, as the lines are about to change.
 fn Hall.settle_asks(edit self, edit tx: Tx) {
+  claim identical(@floor, old @floor) and identical(@programme, old @programme)
+
   lapsed = @invitations.move_on()
   for name in @guest_names() {
+    invariant has_same_guests(old self, self)
+
     if view.farewell(@floor, name) is some(news) { @tell(edit tx, name, news) }
     if lapsed.any(invitation => invitation.from == name) { @tell(edit tx, name, lapse_notice) }
   }

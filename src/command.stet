@@ -33,6 +33,10 @@ pub fn Session.run(edit self, line: Str) -> Reply {
   claim before Hall.sit(_, _, name) { name == old @name }
   claim before Hall.join(_, name) { name == old @name }
   claim before Hall.answer(_, name, _, _) { name == old @name }
+  claim before Hall.ask(_, _, name, _, _) { name == old @name }
+  claim before Hall.ask_anyone(_, _, name) { name == old @name }
+  claim before Hall.say_yes(_, _, name, _) { name == old @name }
+  claim before Hall.say_no(_, _, name, _) { name == old @name }
   claim Hall.exit never called
   claim @name == old @name
 

@@ -2,7 +2,9 @@
 // Those three settle where everybody is.
 import ./dance { Dance }
 import ./figure { Dancer, beats_per_bar }
-import ./lines { Couple, Lines, has_moved_on, only_replaces, places_of }
+import ./lines {
+  Couple, Lines, are_partners, has_moved_on, has_pair, only_replaces, only_replaces_each, places_of,
+}
 import ./trace { Frame }
 
 // The band vamps for four bars before each time through, while the new sets form.
@@ -26,6 +28,15 @@ pub type Floor {
     places_of(@lines.couples, name) + @waiting.count_of(name) <= 1
   }
   claim every method except [start_again] { keeps_places(old self, self) }
+  // Nobody is promised twice, or to themselves, or while they're sitting.
+  claim every name: Text {
+    promises_of(@promises, name)
+      <= min(1, places_of(@lines.couples, name) + @waiting.count_of(name))
+  }
+
+spec fn promises_of(promises: [Promise], name: Str) -> Int {
+  promises.count(promise => promise.lark == name) + promises.count(promise => promise.robin == name)
+}
 
 // It's the same dance, in the same sets, and every place has the same dancer or else a stand-in.
 pub spec fn keeps_places(before: Floor, after: Floor) -> Bool {
@@ -40,10 +51,11 @@ pub spec fn keeps_places(before: Floor, after: Floor) -> Bool {
     }
 }
 
-// `name` is off the floor, and everything else is as it was.
+// `name` is off the floor, any promise of theirs is off, and everything else is as it was.
 pub spec fn only_departs(before: Floor, after: Floor, name: Str) -> Bool {
   only_replaces(before.lines, after.lines, name)
     and after.waiting == before.waiting.filter(other => other != name)
+    and after.promises == before.promises.filter(each => each.lark != name and each.robin != name)
     and after.beat == before.beat
 }
 
@@ -51,9 +63,17 @@ pub spec fn is_one_beat_on(before: Floor, after: Floor) -> Bool {
   after.beat == before.beat + 1 and identical(after, Floor { ..before, beat: after.beat })
 }
 
-// A new time through is about to begin, with the lines moved on.
+// A new time through is about to begin, with the lines moved on. Those who were promised gave up
+// any places first, and came in with those who were waiting.
 pub spec fn has_started_again(before: Floor, after: Floor) -> Bool {
-  has_moved_on(before.lines, after.lines, before.waiting)
+  promised = before.promises.flat_map(promise => [promise.lark, promise.robin])
+  newcomers = promised + before.waiting.filter(name => not promised.has(name))
+  any vacated: Lines {
+    only_replaces_each(before.lines, vacated, promised)
+      and has_moved_on(vacated, after.lines, newcomers)
+  }
+    and every promise in before.promises { are_partners(after.lines, promise.lark, promise.robin) }
+    and after.promises.size == 0
     and after.waiting.size == 0
     and after.beat == -intro_beats
 }
@@ -86,6 +106,8 @@ pub fn Floor.add_promise(edit self, promise: Promise) {
   proved require not @is_promised(promise.lark) and not @is_promised(promise.robin)
   proved require @part_of(promise.lark) is not :watching
   proved require @part_of(promise.robin) is not :watching
+  claim identical(self, Floor { ..old self, promises: @promises })
+  claim @promises == old @promises + [promise]
 
   @promises.push(promise)
 }
@@ -101,6 +123,14 @@ pub fn Floor.depart(edit self, name: Str) {
   @waiting.retain(other => other != name)
   @promises.retain(promise => not promise.involves(name))
   @lines.stand_in_for(name)
+  prove promises_of(@promises, name) == 0
+  prove every other: Text {
+    promises_of(@promises, other) <= promises_of(old @promises, other)
+  }
+
+  prove every other: Text {
+    other == name or @waiting.count_of(other) == (old @waiting).count_of(other)
+  }
 }
 
 pub fn Floor.is_on_last_beat(self) -> Bool {
@@ -121,6 +151,10 @@ pub fn Floor.start_again(edit self, take dance: Frozen<Dance>) {
   proved require @is_on_last_beat()
   claim has_started_again(old self, self) and identical(@dance, old dance)
   claim every name in old @waiting { @part_of(name) is :dancing(_, _) }
+  claim every promise in old @promises {
+    @part_of(promise.lark) is :dancing(_, _) and @part_of(promise.robin) is :dancing(_, _)
+  }
+
   claim every name: Text {
     (@part_of(name) is :watching) == ((old self).part_of(name) is :watching)
   }
@@ -138,8 +172,16 @@ pub fn Floor.start_again(edit self, take dance: Frozen<Dance>) {
 
 // Lists each lark, followed by their robin.
 fn names_in(promises: [Promise]) -> List<Text> {
+  claim result == promises.flat_map(promise => [promise.lark, promise.robin])
+  claim every name: Text { result.count_of(name) == promises_of(promises, name) }
+  claim every promise in promises { has_pair(result, promise.lark, promise.robin) }
+
   var names = List<Text>()
-  for promise in promises {
+  for at, promise in promises {
+    invariant names.size == 2 * at
+    invariant every name: Text { names.count_of(name) == promises_of(promises[..at], name) }
+    invariant every done in promises[..at] { has_pair(names, done.lark, done.robin) }
+
     names.push(promise.lark)
     names.push(promise.robin)
   }

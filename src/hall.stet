@@ -49,8 +49,27 @@ pub type Hall {
   claim every method except [play_beat, sit, exit] {
     identical(@floor.lines, old @floor.lines) and (old @floor.waiting).is_prefix_of(@floor.waiting)
   }
-  // Nobody is put on the floor without asking.
-  claim every method except [play_beat, sit, exit, join] { @floor.waiting == old @floor.waiting }
+  // Nobody is put on the floor without joining, asking to dance or saying yes.
+  claim every method except [
+    play_beat,
+    sit,
+    exit,
+    join,
+    join_if_sitting,
+    accept,
+    ask,
+    ask_anyone,
+    say_yes,
+  ] { @floor.waiting == old @floor.waiting }
+  // Only a yes makes a promise, and only the band or a departure ends one.
+  claim every method except [play_beat, sit, exit, accept, ask, ask_anyone, say_yes] {
+    @floor.promises == old @floor.promises
+  }
+  // An ask doesn't outlast either of its guests, or a promise that either of them makes.
+  claim every each in @invitations.standing {
+    is_free(self, each.from) and if each.to is some(to) { is_free(self, to) }
+  }
+  claim every method except [ask, ask_anyone] { has_no_new_asks(old self, self) }
   claim every method except [enter, exit] { has_same_guests(old self, self) }
   // Nobody can score with any step but their own, in the figure that's being called.
   claim every name: Text {
@@ -201,7 +220,15 @@ pub fn Hall.join(edit self, name: Str) -> Text {
   claim @floor.waiting
     == old @floor.waiting + if (old @floor).part_of(name) is :watching { [name] } else { [] }
 
-  if not @floor.arrive(name) { return "You've joined already." }
+  @join_if_sitting(name) else "You've joined already."
+}
+
+// Returns what to tell this guest, or none if they were on the floor already.
+fn Hall.join_if_sitting(edit self, name: Str) -> Text? {
+  claim @floor.waiting
+    == old @floor.waiting + if (old @floor).part_of(name) is :watching { [name] } else { [] }
+
+  if not @floor.arrive(name) { return none }
   wait = @beat_length() * (@floor.dance.frames.size - @floor.beat)
   welcome = "You'll come in at an end of the lines in about {wait.ms().ceil_div(1000)} s.\n"
     + "Till then, practice: when you're told NOW, enter the [key] from the call."

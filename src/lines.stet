@@ -96,7 +96,9 @@ pub spec fn only_replaces(before: Lines, after: Lines, name: Str) -> Bool {
 
 pub fn Lines.stand_in_for(edit self, name: Str) {
   claim only_replaces(old self, self, name)
-  claim every other: Text { places_of(@couples, other) <= places_of(old @couples, other) }
+  claim every other: Text {
+    places_of(@couples, other) == if other == name { 0 } else { places_of(old @couples, other) }
+  }
 
   if @seat_of(name) is not none { @leavers.push(name) }
   for edit couple in @couples {
@@ -105,9 +107,38 @@ pub fn Lines.stand_in_for(edit self, name: Str) {
   }
 }
 
+// As only_replaces, for each of several players.
+pub spec fn only_replaces_each(before: Lines, after: Lines, names: [Text]) -> Bool {
+  after.is_head_out == before.is_head_out
+    and after.couples.size == before.couples.size
+    and after.next_id == before.next_id
+    and every name: Text {
+      after.leavers.has(name)
+          == (before.leavers.has(name) or (names.has(name) and places_of(before.couples, name) > 0))
+        and places_of(after.couples, name)
+          == (if names.has(name) { 0 } else { places_of(before.couples, name) })
+    }
+    and every at, was in before.couples {
+      after.couples[at].id == was.id
+        and after.couples[at].lark == unless_among(was.lark, names)
+        and after.couples[at].robin == unless_among(was.robin, names)
+    }
+}
+
+spec fn unless_among(player: Text?, names: [Text]) -> Text? {
+  if player is some(name) and names.has(name) { none } else { player }
+}
+
 // Returns these lines as they would be if each of these players gave up any place that they have.
 pub fn Lines.without(take self, names: [Text]) -> Lines {
-  for name in names { @stand_in_for(name) }
+  claim only_replaces_each(old self, result, names)
+
+  for at, name in names {
+    invariant only_replaces_each(old self, self, names[..at])
+
+    @stand_in_for(name)
+  }
+
   self
 }
 
@@ -209,11 +240,41 @@ spec fn has_leaver(before: Lines, couple: Couple) -> Bool {
     or (couple.robin is some(robin) and before.leavers.has(robin))
 }
 
+pub spec fn are_partners(lines: Lines, lark: Str, robin: Str) -> Bool {
+  any couple in lines.couples { couple.lark == lark and couple.robin == robin }
+}
+
+// Taking these names two at a time, one of the pairs is this one.
+pub spec fn has_pair(names: [Text], lark: Str, robin: Str) -> Bool {
+  any at in 0..names.size - 1 { at % 2 == 0 and names[at] == lark and names[at + 1] == robin }
+}
+
+// The newcomers are partners two by two, with the first of each pair as the lark.
+spec fn pairs_up(lines: Lines, newcomers: [Text]) -> Bool {
+  every lark: Text {
+    every robin: Text {
+      if has_pair(newcomers, lark, robin) { are_partners(lines, lark, robin) }
+    }
+  }
+}
+
+// Each pair of newcomers are partners, unless they're among the rest, who have yet to come in.
+spec fn pairs_up_but(lines: Lines, newcomers: [Text], rest: [Text]) -> Bool {
+  every lark: Text {
+    every robin: Text {
+      if has_pair(newcomers, lark, robin) {
+        are_partners(lines, lark, robin) or has_pair(rest, lark, robin)
+      }
+    }
+  }
+}
+
 pub spec fn has_moved_on(before: Lines, after: Lines, newcomers: [Text]) -> Bool {
   has_new_neighbors(before, after)
     and is_in_danced_order(before, after)
     and keeps_players(before, after)
     and seats_just(before, after, newcomers)
+    and pairs_up(after, newcomers)
     and brings_in_at_ends(before, after)
     and keeps_leavers_apart(before, after)
     and after.leavers.size == 0
@@ -243,6 +304,8 @@ pub fn Lines.move_on(edit self, newcomers: [Text]) {
   prove seats_just(old self, self, newcomers)
   prove brings_in_at_ends(old self, self)
   prove keeps_leavers_apart(old self, self)
+  prove pairs_up(self, fresh)
+  prove pairs_up(self, newcomers)
 }
 
 // Returns the pairs of newcomers that have no leaver, and then those that have one.
@@ -252,12 +315,30 @@ fn split_off_leavers(newcomers: [Text], leavers: [Text]) -> (List<Text>, List<Te
   }
 
   claim every name in result.0 { not leavers.has(name) }
+  claim every lark: Text {
+    every robin: Text {
+      if has_pair(newcomers, lark, robin) {
+        has_pair(result.0, lark, robin) or has_pair(result.1, lark, robin)
+      }
+    }
+  }
 
   var fresh = List<Text>(), returning = List<Text>(), rest = newcomers
   while not rest.is_empty() {
     invariant every name: Text {
       fresh.count_of(name) + returning.count_of(name) + rest.count_of(name)
         == newcomers.count_of(name)
+    }
+
+    invariant rest.is_empty() or (fresh.size % 2 == 0 and returning.size % 2 == 0)
+    invariant every lark: Text {
+      every robin: Text {
+        if has_pair(newcomers, lark, robin) {
+          has_pair(fresh, lark, robin)
+            or has_pair(returning, lark, robin)
+            or has_pair(rest, lark, robin)
+        }
+      }
     }
 
     pair = rest.first_items(2)
@@ -368,10 +449,11 @@ fn Lines.admit(edit self, newcomers: [Text]) {
   claim keeps_players(old self, self)
   claim seats_just(old self, self, newcomers)
   claim brings_in_at_ends(old self, self)
+  claim pairs_up(self, newcomers)
 
   var rest = newcomers
   for end in [0, @couples.size - 1] {
-    invariant rest.is_prefix_of(newcomers)
+    invariant rest.is_prefix_of(newcomers) and rest.size / 2 == newcomers.size / 2
     invariant brings_in_at_ends(old self, self)
     invariant every name: Text {
       places_of(@couples, name) + rest.count_of(name)
@@ -398,6 +480,7 @@ fn Lines.admit(edit self, newcomers: [Text]) {
   if is_foot_out == (rest.size.ceil_div(2) % 2 == 0) { @couples.push(@new_couple([])) }
   while not rest.is_empty() {
     invariant only_adds_at_ends(old self, self)
+    invariant pairs_up_but(self, newcomers, rest)
     invariant not @is_head_out and (@couples.size + rest.size.ceil_div(2)) % 2 == 0
     invariant every at, couple in @couples {
       if has_newcomer(old self, couple) { is_at_an_end(old self, self, at) }
@@ -437,13 +520,14 @@ spec fn only_adds_at_foot(before: Lines, after: Lines) -> Bool {
 fn Lines.readmit(edit self, returning: [Text]) {
   proved require @leavers.is_empty()
   claim only_adds_at_foot(old self, self) and @leavers.is_empty()
-  claim seats_just(old self, self, returning)
+  claim seats_just(old self, self, returning) and pairs_up(self, returning)
 
   if returning.is_empty() { return }
   if @neighbors_of(@couples.size - 1) is none { @couples.push(@new_couple([])) }
   var rest = returning
   while not rest.is_empty() {
     invariant only_adds_at_foot(old self, self) and (@couples.size % 2 == 1) == @is_head_out
+    invariant pairs_up_but(self, returning, rest)
     invariant every name: Text {
       places_of(@couples, name) + rest.count_of(name)
         == places_of(old @couples, name) + returning.count_of(name)

@@ -23,7 +23,12 @@ claim never uses Floor.new except [hall.new]
 claim never uses Hall.join except [Session.run]
 claim never uses Hall.answer except [Session.run]
 claim never uses Hall.sit except [Session.run, Hall.exit]
-claim never uses Floor.arrive except [Hall.join]
+claim never uses Hall.ask except [Session.run]
+claim never uses Hall.ask_anyone except [Session.run]
+claim never uses Hall.say_yes except [Session.run]
+claim never uses Hall.say_no except [Session.run]
+claim never uses Floor.arrive except [Hall.join, Hall.ask, Hall.ask_anyone, Hall.say_yes]
+claim never uses Floor.add_promise except [Hall.ask, Hall.ask_anyone, Hall.say_yes]
 claim never uses Floor.depart except [Hall.sit]
 
 // Nor does anything change the hall without a proof of what that does to the points.
