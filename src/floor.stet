@@ -3,7 +3,8 @@
 import ./dance { Dance }
 import ./figure { Dancer, beats_per_bar }
 import ./lines {
-  Couple, Lines, are_partners, has_moved_on, has_pair, only_replaces, only_replaces_each, places_of,
+  Couple, Lines, are_partners, has_moved_on, has_pair, leaving_repeats_no_meeting,
+  nobody_meets_again, only_replaces, only_replaces_each, places_of,
 }
 import ./trace { Frame }
 
@@ -73,6 +74,7 @@ pub spec fn has_started_again(before: Floor, after: Floor) -> Bool {
       and has_moved_on(vacated, after.lines, newcomers)
   }
     and every promise in before.promises { are_partners(after.lines, promise.lark, promise.robin) }
+    and nobody_meets_again(before.lines, after.lines)
     and after.promises.size == 0
     and after.waiting.size == 0
     and after.beat == -intro_beats
@@ -162,8 +164,11 @@ pub fn Floor.start_again(edit self, take dance: Frozen<Dance>) {
   // Those who are promised give up their places, and come in as if they had rejoined. Newcomers
   // pair up in order, so they go ahead of the others, where an odd one can't split them.
   promised = names_in(@promises)
+  newcomers = promised + @waiting.filter(name => not promised.has(name))
   @lines = @lines.without(promised)
-  @lines.move_on(promised + @waiting.filter(name => not promised.has(name)))
+  spec vacated = @lines
+  @lines.move_on(newcomers)
+  proof leaving_repeats_no_meeting(old @lines, vacated, @lines, promised, newcomers)
   @waiting.clear()
   @promises.clear()
   @dance = dance

@@ -280,6 +280,73 @@ pub spec fn has_moved_on(before: Lines, after: Lines, newcomers: [Text]) -> Bool
     and after.leavers.size == 0
 }
 
+spec fn is_in(couple: Couple, name: Str) -> Bool { couple.lark == name or couple.robin == name }
+
+// These two players are in the two couples of one set.
+spec fn are_neighbors(lines: Lines, one: Str, other: Str) -> Bool {
+  any at, couple in lines.couples {
+    is_in(couple, one)
+      and lines.neighbors_of(at) is some(next)
+      and is_in(lines.couples[next], other)
+  }
+}
+
+pub spec fn nobody_meets_again(before: Lines, after: Lines) -> Bool {
+  every one: Text {
+    every other: Text {
+      not (are_neighbors(before, one, other) and are_neighbors(after, one, other))
+    }
+  }
+}
+
+// Players who give up their places and come straight back in don't meet the same neighbors.
+pub proof fn leaving_repeats_no_meeting(
+  before: Lines,
+  vacated: Lines,
+  after: Lines,
+  leaving: [Text],
+  newcomers: [Text],
+) {
+  require only_replaces_each(before, vacated, leaving) and has_moved_on(vacated, after, newcomers)
+  require every name: Text { places_of(after.couples, name) <= 1 }
+  claim nobody_meets_again(before, after)
+
+  prove every name: Text { has_one_couple(after.couples, name) } by {
+    one_place_is_one_couple(after.couples, name)
+  }
+
+  // A player who had a place is either in the same couple, or a leaver and so opposite stand-ins.
+  prove every name: Text {
+    every from, was in before.couples {
+      every now in after.couples {
+        if is_in(was, name) and is_in(now, name) {
+          if leaving.has(name) {
+            has_leaver(vacated, now)
+          } else {
+            carries_on(vacated.couples[from], now)
+          }
+        }
+      }
+    }
+  }
+
+  prove has_new_neighbors(before, after)
+}
+
+spec fn has_one_couple(couples: [Couple], name: Str) -> Bool {
+  every j in 0..couples.size {
+    every i in 0..j { not (is_in(couples[i], name) and is_in(couples[j], name)) }
+  }
+}
+
+proof fn one_place_is_one_couple(couples: [Couple], name: Str) {
+  require places_of(couples, name) <= 1
+  claim has_one_couple(couples, name)
+  decreases couples.size
+
+  if couples.size > 0 { one_place_is_one_couple(couples[..couples.size - 1], name) }
+}
+
 // Gets ready for the next time through the tune.
 pub fn Lines.move_on(edit self, newcomers: [Text]) {
   claim has_moved_on(old self, self, newcomers)
