@@ -182,11 +182,7 @@ fn names_in(promises: [Promise]) -> List<Text> {
   claim every promise in promises { has_pair(result, promise.lark, promise.robin) }
 
   var names = List<Text>()
-  for at, promise in promises {
-    invariant names.size == 2 * at
-    invariant every name: Text { names.count_of(name) == promises_of(promises[..at], name) }
-    invariant every done in promises[..at] { has_pair(names, done.lark, done.robin) }
-
+  for promise in promises {
     names.push(promise.lark)
     names.push(promise.robin)
   }
