@@ -97,6 +97,28 @@ test "those who do as they're told always score, whoever comes and goes" (events
   }
 }
 
+test "a run carries on when a player leaves their place to keep a promise" {
+  now = Clock.monotonic()
+  var hall = Hall(100, now), tx = Tx.for_test(), ann = Listener {}, run = 0
+  expect hall.enter("Ann") and hall.enter("Bob")
+  _ = hall.join("Ann")
+  for beat in 0..150 {  // The lines change after 40 beats, and again after 80.
+    hall.play_beat(edit tx, now)
+    if beat == 60 {
+      _ = hall.ask(edit tx, "Ann", "Bob", :robin)
+      _ = hall.say_yes(edit tx, "Bob", "Ann")
+    }
+
+    for line in hall.take_outbox("Ann").text.lines() {
+      step = ann.hear(line) else continue
+      run += 1
+      expect hall.answer("Ann", step, now).ends_with(", {run} in a row)")
+    }
+  }
+
+  expect hall.floor.lines.partner_of("Ann") == "Bob" and run > 4  // The march has four figures.
+}
+
 test "on no beat of a tune does an arrival or a departure move the dance on" {
   var hall = Hall(100, Clock.monotonic()), tx = Tx.for_test()
   expect hall.enter("Ann") and hall.enter("Bob")
