@@ -28,6 +28,7 @@
 ## Other rules
 - The hall holds 500 guests, and a line is at most 1,024 bytes. A longer one ends the connection,
   as does a minute's silence before giving a name, or falling 16 KB or a minute behind in reading.
+  Up to 40 KB of asks from other guests don't count toward the 16 KB.
 - Once the hall is three quarters full, an Internet address that has half of its places gets no
   more. When it's full, a newcomer may displace a client that has yet to send a line.
 - A name is 1 to 12 ASCII letters or digits, in any case. It's free again when its guest goes, and

@@ -26,6 +26,16 @@ Listen for who is called: ones become twos when they reach the end of the hall a
 `hall` draws the lines, `floor` draws your set on this beat, and `card` lists the figures. When you
 `sit` or hang up, a stand-in takes your place. Stand-ins have their names in parentheses.
 
+## Choosing a partner
+Type `ask Bob`, or `ask Bob as robin` if you'd rather not be the lark. He answers `yes Ann` or
+`no Ann`. `ask` alone takes whoever has been looking longest, other than your partner, or else lists
+you in `hall` as looking, so that anyone can say yes. An ask lapses as the lines change for the
+second time, and you can ask each guest once in a time through.
+
+A yes is a promise, and whichever of you was sitting joins. You finish this time through where you
+are, and then come in together at an end, with your points and your runs. If either of you sits or
+hangs up first, it's off.
+
 ## Composing
 `figures` lists the figures and who can dance them. A march has 16 bars, and a reel, a jig or a
 strathspey has 32. This draft keeps hold of a hand that the next figure needs:
@@ -80,17 +90,35 @@ and reading what a composer types, are tested on samples.
 **Proved,** for every method of the hall:
 - Only the band's beat moves anyone. An arrival adds to the waiting list, a departure puts a
   stand-in in that player's place, and neither changes the beat or the dance. No command can play
-  a beat, or join, sit or answer for another guest.
+  a beat, or sit, ask or answer for another guest, or join them except by a yes to their own ask.
 - The lines only change on the beat after the tune's last. The couples then stand in the order that
   the dance left them in, none has the neighbors that it just had, and none stands out twice
   running. That holds with stand-ins gone home and newcomers in. A player who has just given up a
-  place and joined again, under the same name, comes in opposite stand-ins.
-- Everyone who was waiting then comes in at an end, and dances at once.
-- A player keeps their couple and their role until they sit or go home, and nobody has two places.
+  place, to keep a promise or to join again under the same name, comes in opposite stand-ins. No two
+  players who are neighbors as the tune ends are neighbors the next time.
+- Everyone who was waiting then comes in at an end, and dances at once. Those who aren't promised
+  pair up in order.
+- A player keeps their couple and their role until they sit, go home or keep a promise, and nobody
+  has two places.
 
 **Only tested:** that the band lets each beat last its length, that hanging up sends that guest home
-and no other, that a dance ends on the very spots that the next begins from, who partners whom, and
-that the lines shrink again.
+and no other, that a dance ends on the very spots that the next begins from, who partners an odd
+newcomer, and that the lines shrink again.
+
+### Asks and promises
+**Proved,** for every method of the hall:
+- You're promised to one guest at most, and never to yourself.
+- A promise is only made when one guest takes up another's standing ask, which named them or was
+  open. The asker has the role that they asked for.
+- An ask is only made in its asker's name, and is gone once either guest goes home or is promised.
+- A promise stands until one of the two sits or goes home, or the lines change. If it stands then,
+  they dance at once, as partners in their roles, and it's over.
+- No ask or answer changes the lines, and one that the hall refuses changes nothing.
+
+**Only tested,** against a plain model: which asks and answers are refused, which open ask is taken,
+when an ask is replaced, withdrawn, turned down or lapses, that those who had a place come in at the
+foot, what everyone is told, and the rows in `hall`. Reading what a guest types, and that runs carry
+on, are tested on samples.
 
 ### Calls
 **Proved,** for every method of the hall:
