@@ -1,10 +1,7 @@
 # Notes
 
 ## Open questions about the spec
-- May an open ask choose its role? The ticket only gives `ask` alone, so for now that asker is the
-  lark, and `ask as robin` gets how to type the command.
-- Does "You've asked Bob already this time through." outlast a guest? For now it doesn't: once
-  either of the two has gone home, whoever takes their name is a new guest, and may ask or be asked.
+None.
 
 ## Rules that must always hold
 1. A dance is accepted only if it fills its tune exactly.
@@ -24,6 +21,9 @@
 11. If our promise stands when the lines change, we dance as partners, whoever else comes or goes.
 12. No ask, answer or promise moves anyone before the tune ends, or gives anyone the same neighbors
     twice running.
+13. Whatever I say reaches others as one line that begins with my name, so I can't pass for the
+    caller or for another guest.
+14. What I say is never taken for an answer to a call, or for any other command.
 
 ## Other rules
 - The hall holds 500 guests, and a line is at most 1,024 bytes. A longer one ends the connection,
@@ -74,7 +74,9 @@
 - Asking by name someone whom you could say yes to is a yes, and their choice of role stands. It
   doesn't count as having asked them.
 - `ask` alone says yes to the oldest open ask that isn't your own or your partner's, and otherwise is
-  an open ask. It never answers an ask that was made by name. An open ask can't be turned down.
+  an open ask. It never answers an ask that was made by name. An open ask can't be turned down. It's
+  always as the lark, so `ask as robin` gets how to type the command.
+- Who has asked whom is forgotten once either guest goes home.
 - A guest has one ask at most. A new one replaces it, and is then the newest. It ends when they type
   `sit`, even if they're sitting already, or when either guest goes home or is promised. Otherwise
   it lapses as the lines change for the second time.
@@ -96,3 +98,11 @@
   their turn on the waiting list.
 - As a time through begins, a player whose partner is a stand-in is told how to find one, unless
   they have an ask of their own. That includes one who is standing out.
+
+### Talk
+- Any guest may talk, and every other guest hears, whether they're dancing, standing out, waiting or
+  sitting. They hear things in the order that they were said, and nothing from before they gave
+  their name.
+- The words are 1 to 200 printable characters, trimmed, counted and judged as a title is. So a tab
+  at either end is dropped like a space, and a byte that isn't UTF-8 becomes U+FFFD. The rest is
+  passed on as typed. If the words are refused, nobody else is told anything.
