@@ -3,6 +3,7 @@
 import ./chart { Panel }
 import ./dance { Draft, Tune, find_flaw }
 import ./figure { Figure, beats_per_bar }
+import ./printable { is_printable }
 import ./tangle { find_tangle }
 import ./trace { Frame }
 
@@ -20,10 +21,8 @@ pub fn begin(composer: Str, words: Str) -> Draft {
   tune = Tune.from_name(tune_name.lower_ascii())
     else fail mistake("Type compose TUNE TITLE. The tunes are {tunes}.")
 
-  // Everyone sees the title, so it mustn't be able to control their terminals.
   title = (rest else "").trim()
-  is_printable = title.char_list().all(char => not char.is_unsafe_to_print() and char != '\t')
-  if not is_printable or not 1 <= title.char_count() <= max_title_length {
+  if not is_printable(title, max_title_length) {
     fail mistake("It needs a title, of up to {max_title_length} printable characters.")
   }
 
