@@ -3,7 +3,7 @@ import shared_state
 import ./compose { Mistake }
 import ./dance { Draft }
 import ./figure { Step }
-import ./hall { Hall, Refusal, Shared, answer_call, change_hall }
+import ./hall { Hall, Refusal, Shared, Words, answer_call, change_hall, max_words_length }
 import ./lines { Role }
 import ./view
 
@@ -14,6 +14,7 @@ pub const help = """
             KEY        answer a call, on NOW       scores    who is dancing best
   Partner:  ask        ask anyone to dance         ask NAME [as robin]   ask one guest
             yes NAME   dance with them next time   no NAME   turn them down
+  Talk:     say WORDS  say them to the whole hall
   Look:     hall       the two lines               floor     your set, on this beat
             card       this dance's figures        dances    what the band will play
   Compose:  figures    what you can use            compose TUNE TITLE    start anew
@@ -76,6 +77,11 @@ fn Session.carry_out(edit self, word: Str, rest: Str) -> Text {
     "no" => {
       asker = parse_name(rest) else return "Type no NAME, to turn down someone who has asked you."
       change_hall((hall, tx) => hall.say_no(edit tx, name, asker))
+    }
+    "say" => {
+      words = Words.of(rest)
+        else return "Type say WORDS, with up to {max_words_length} printable characters."
+      change_hall((hall, tx) => hall.say(edit tx, name, words))
     }
     "scores" => shared_state.read(Shared, hall => hall.describe_scores(name))
     "hall" => shared_state.read(Shared, hall => view.hall(hall.floor, hall.invitations, name))

@@ -8,10 +8,11 @@ import ./figure { Step }
 import ./floor { Floor, Promise, has_started_again, is_one_beat_on, keeps_places, only_departs }
 import ./invitation { Invitation, Invitations }
 import ./lines { Lines, Role }
+import ./printable { is_printable }
 import ./programme { Programme }
 import ./view
 
-part asking
+part asking, chatter
 
 const max_outbox_size = 16 << 10  // A guest who falls further behind than this is disconnected.
 const room_for_asks = 40 << 10    // This holds one ask from each guest of a full hall.

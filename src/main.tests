@@ -245,6 +245,8 @@ const every_command_but_quit: List<Text> = [
   "ask",
   "sit",
   "join",
+  "say o",
+  "say",
   "jion",
   "",
 ]
@@ -538,6 +540,121 @@ test "two guests who ask each other at once make one promise" with scenarios {
   })
 }
 
+test "what a guest says is told once to everyone else, wherever they are" with scenarios {
+  with_server(() => {
+    start_dancing()
+    enter_all(["Cat", "Dan"])
+    _ = send("Cat", "join")
+    expect send("Ann", "say Anyone for a reel?") == "You say: Anyone for a reel?\n"
+    for name in ["Bob", "Cat", "Dan"] { expect catch_up(name) == "Ann says: Anyone for a reel?\n" }
+    expect catch_up("Ann") == ""
+    expect send("Ann", "help").contains("say WORDS")
+  })
+}
+
+test "a guest who is standing out can talk, and hears" with scenarios {
+  with_server(() => {
+    start_dancing()
+    while not send("Ann", "hall").contains("standing out  <- you") { _ = hear("Ann", "==") }
+    enter("Cat")
+    expect send("Ann", "say Phew") == "You say: Phew\n"
+    expect send("Cat", "say Well danced") == "Ann says: Phew\nYou say: Well danced\n"
+    expect catch_up("Ann") == "Cat says: Well danced\n"
+  })
+}
+
+test "words lose the spaces at their ends, and are otherwise passed on as typed" with scenarios {
+  with_server(() => {
+    enter_all(["Ann", "Bob"])
+    expect send("Ann", "SAY   Ceud  Mìle Fàilte!  ") == "You say: Ceud  Mìle Fàilte!\n"
+    expect catch_up("Bob") == "Ann says: Ceud  Mìle Fàilte!\n"
+  })
+}
+
+test "talk is heard in order, and isn't kept for a guest who gives their name later"
+    with scenarios {
+  with_server(() => {
+    enter_all(["Ann", "Bob", "Cat"])
+    _ = hear("Dan", "your name?")
+    expect send("Ann", "say One") == "You say: One\n"
+    expect send("Bob", "say Two") == "Ann says: One\nYou say: Two\n"
+    expect send("Ann", "say Three") == "Bob says: Two\nYou say: Three\n"
+    expect catch_up("Cat") == "Ann says: One\nBob says: Two\nAnn says: Three\n"
+    expect send("Dan", "Dan") == "Come away in, Dan.\n{command.help}\n"
+    expect catch_up("Dan") == ""
+  })
+}
+
+test "words are 1 to 200 printable characters, or nobody else hears of them" with scenarios {
+  with_server(() => {
+    enter_all(["Ann", "Bob"])
+    for words in ["é".repeat(200), "🎻".repeat(200)] {
+      expect send("Ann", "say {words}") == "You say: {words}\n"
+      expect catch_up("Bob") == "Ann says: {words}\n"
+    }
+
+    for rest in ["", "   ", " {"a".repeat(201)}", " a\tb", " a\u{1b}[2J", " a\r>> ones cast  [c]"] {
+      expect send("Ann", "say{rest}") == "Type say WORDS, with up to 200 printable characters.\n"
+      expect catch_up("Bob") == ""
+    }
+  })
+}
+
+test "saying a call's key doesn't answer it" with scenarios {
+  with_server(() => {
+    start_dancing()
+    _ = hear("Ann", "NOW")
+    expect send("Ann", "o") == "On the beat! +3 (score 3, 1 in a row)\n"
+    _ = hear("Ann", "NOW")
+    expect send("Ann", "o").ends_with("(score 7, 2 in a row)\n")
+    _ = hear("Ann", ">> partners swing  [s]\n   2\n   1")
+    expect send("Ann", "say s") == "You say: s\n"
+    expect send("Ann", "scores").contains("Ann          7 points, best run 2")
+    _ = hear("Ann", "NOW")
+    expect send("Ann", "s") == "On the beat! +3 (score 10, 3 in a row)\n"
+  })
+}
+
+test "saying yes, or any other command, doesn't carry it out" with scenarios {
+  with_server(() => {
+    enter_all(["Ann", "Bob"])
+    _ = send("Ann", "ask Bob")
+    _ = catch_up("Bob")
+    for words in ["yes Ann", "no Ann", "join", "quit"] {
+      expect send("Bob", "say {words}") == "You say: {words}\n"
+      expect catch_up("Ann") == "Bob says: {words}\n"
+    }
+
+    expect not send("Ann", "hall").contains("Promised")
+    expect send("Bob", "yes Ann").starts_with("Ann and Bob will dance together next time.\n")
+  })
+}
+
+test "a guest can talk to an empty hall, and can't pass for the caller" with scenarios {
+  with_server(() => {
+    enter("Ann")
+    expect send("Ann", "say >> ones cast  [c]") == "You say: >> ones cast  [c]\n"
+    enter("Bob")
+    expect send("Ann", "say >> ones cast  [c]") == "You say: >> ones cast  [c]\n"
+    expect catch_up("Bob") == "Ann says: >> ones cast  [c]\n"
+  })
+}
+
+test "guests who talk at once are all heard, and in the same order by everyone" with scenarios {
+  with_server(() => {
+    names = ["Ann", "Bob", "Cat"]
+    enter_all(["Ann", "Bob", "Cat", "Dan"])
+    replies = simulate(only: [], () => tasks.map(names, name => send(name, "say One\nsay Two")))
+    heard = catch_up("Dan")
+    expect heard.lines().size == 6
+    for at, name in names {
+      expect heard.lines().filter(line => line.starts_with(name))
+        == ["{name} says: One", "{name} says: Two"]
+      expect (replies[at] + catch_up(name)).replace("You say:", "{name} says:") == heard
+    }
+  })
+}
+
 const sound_march = "wheel right; wheel left; neighbors swing; twos lead"
 
 test "a dance is refused until it's mended, and is then the next one called" with scenarios {
@@ -633,6 +750,7 @@ type Word =
   | ask
   | yes
   | no
+  | say
 
 test "no line stops the band or ends the connection" (lines: [(Word, Text)]) with scenarios {
   with_server(() => {
