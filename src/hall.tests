@@ -9,7 +9,7 @@ test "an outbox that is never emptied stops growing" {
   _ = hall.join("Ann")
   hall.play(5000)
   outbox = hall.take_outbox("Ann")
-  expect outbox.is_last and outbox.text.size < max_outbox_size + 100
+  expect outbox.is_last and outbox.text().size < max_outbox_size + 100
 }
 
 test "a guest whom the whole hall asks at once isn't dropped, but endless asks can't pile up" {
@@ -25,7 +25,7 @@ test "a guest whom the whole hall asks at once isn't dropped, but endless asks c
 
   outbox = hall.take_outbox("Ann")
   expect outbox.is_last == (askers > 499)
-  expect outbox.text.size < max_outbox_size + room_for_asks + 100
+  expect outbox.text().size < max_outbox_size + room_for_asks + 100
 }
 
 test "the tempo scales the beat" { expect Hall(200, Clock.monotonic()).beat_length() == 350ms }
@@ -69,7 +69,7 @@ test "those who do as they're told always score, whoever comes and goes" (events
       :beats(count) => for _ in 0..count {
         hall.play_beat(edit tx, now)
         for name in listeners.keys() {
-          for line in hall.take_outbox(name).text.lines() {
+          for line in hall.take_outbox(name).text().lines() {
             expect not line.contains("Missed")
             step = listeners[name].hear(line) else continue
             expect hall.answer(name, step, now).starts_with("On the beat! +")
@@ -109,7 +109,7 @@ test "a run carries on when a player leaves their place to keep a promise" {
       _ = hall.say_yes(edit tx, "Bob", "Ann")
     }
 
-    for line in hall.take_outbox("Ann").text.lines() {
+    for line in hall.take_outbox("Ann").text().lines() {
       step = ann.hear(line) else continue
       run += 1
       expect hall.answer("Ann", step, now).ends_with(", {run} in a row)")
@@ -155,7 +155,7 @@ test "whenever a guest joins, each NOW they hear is for a call that they can ans
     }
 
     hall.play_beat(edit tx, now)
-    heard = hall.take_outbox("Ann").text
+    heard = hall.take_outbox("Ann").text()
   }
 
   // Nor is a call made to them and then never counted in.

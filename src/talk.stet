@@ -38,7 +38,7 @@ pub fn handle_connection(edit connection: listener.Connection) {
     // Whatever is in the outbox happened before the command ended, so it goes before the reply.
     if has_news(visit.name) {
       outbox = change_hall((hall, _) => hall.take_outbox(visit.name))
-      connection.send(outbox.text)
+      connection.send(outbox.text())
       if outbox.is_last { return }
     }
 
