@@ -1,7 +1,9 @@
 # Notes
 
 ## Open questions about the spec
-None.
+- Should there be a limit on how fast a guest may talk? The ticket gives none, so for now one guest
+  can fill everyone's screen. That mustn't cost anyone their place (rule 5), so a guest who is 1,000
+  lines of talk behind misses the next ones, though the ticket says that every guest is told.
 
 ## Rules that must always hold
 1. A dance is accepted only if it fills its tune exactly.
@@ -28,7 +30,7 @@ None.
 ## Other rules
 - The hall holds 500 guests, and a line is at most 1,024 bytes. A longer one ends the connection,
   as does a minute's silence before giving a name, or falling 16 KB or a minute behind in reading.
-  Up to 40 KB of asks from other guests don't count toward the 16 KB.
+  Talk, and up to 40 KB of asks from other guests, don't count toward the 16 KB.
 - Once the hall is three quarters full, an Internet address that has half of its places gets no
   more. When it's full, a newcomer may displace a client that has yet to send a line.
 - A name is 1 to 12 ASCII letters or digits, in any case. It's free again when its guest goes, and
@@ -106,3 +108,5 @@ None.
 - The words are 1 to 200 printable characters, trimmed, counted and judged as a title is. So a tab
   at either end is dropped like a space, and a byte that isn't UTF-8 becomes U+FFFD. The rest is
   passed on as typed. If the words are refused, nobody else is told anything.
+- Up to 1,000 lines of talk wait for a guest who hasn't been sent them yet. In place of any more,
+  they're told once "You've fallen behind, and missed some talk." Their other news still reaches them.

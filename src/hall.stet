@@ -30,8 +30,9 @@ pub data Outbox {
   // copy more than the speaker's memory limit allows.
   lines: Queue<Frozen<Text>> = Queue(),
   is_last: Bool = false,
-  size: Size = 0,          // This counts bytes, toward falling behind.
-  excused_size: Size = 0,  // This much of `size` is let off.
+  size: Size = 0,          // The bytes of all the lines that aren't talk.
+  excused_size: Size = 0,  // How much of `size` doesn't count toward falling behind.
+  talk_count: Size = 0,    // How many of the lines are talk.
 }
 
 pub fn Outbox.text(self) -> Text {

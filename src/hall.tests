@@ -28,6 +28,22 @@ test "a guest whom the whole hall asks at once isn't dropped, but endless asks c
   expect outbox.text().size < max_outbox_size + room_for_asks + 100
 }
 
+test "talk can't pile up, drop a guest or crowd out their other news" {
+  var hall = Hall(100, Clock.monotonic()), tx = Tx.for_test()
+  expect hall.enter("Ann") and hall.enter("Bob")
+  words = "🎻".repeat(200)
+  count = each(1000, 1001, 5000)
+  for _ in 0..count { _ = hall.say(edit tx, "Ann", words) }
+  _ = hall.ask(edit tx, "Ann", "Bob", :lark)
+
+  outbox = hall.take_outbox("Bob")
+  expect not outbox.is_last
+  expect outbox.text()
+    == "Ann says: {words}\n".repeat(1000)
+      + (if count > 1000 { "You've fallen behind, and missed some talk.\n" } else { "" })
+      + "Ann asks you to dance. Type yes Ann or no Ann.\n"
+}
+
 test "the tempo scales the beat" { expect Hall(200, Clock.monotonic()).beat_length() == 350ms }
 
 test "the scores show the leaders, and the viewer" {

@@ -45,6 +45,18 @@ fn check_promises(clients: [net.Conn]) {
   }
 }
 
+// The whole hall says the longest words at once, and everyone hears all of it.
+fn check_talk(clients: [net.Conn]) {
+  words = "🎻".repeat(200)
+  for client in clients { client.add("say {words}\n".bytes) }
+  for client in clients {
+    var heard = List<u8>()
+    while heard.utf8_lossy().count(": {words}\n") < max_guests {
+      heard.append(client.next() else panic("a guest was dropped while the hall talked"))
+    }
+  }
+}
+
 fn main() {
   program = Env.get("PROGRAM") else panic("PROGRAM isn't set")
   port = settings.port("PORT") else panic("PORT isn't set")
@@ -69,6 +81,7 @@ fn main() {
   }
 
   check_promises(clients)
+  check_talk(clients)
 
   // This is the longest draft that there can be, and its chart is the largest.
   longest = "ones set; ".repeat(15) + "neighbors cross"
