@@ -35,12 +35,6 @@ pub data Outbox {
   talk_count: Size = 0,    // How many of the lines are talk.
 }
 
-pub fn Outbox.text(self) -> Text {
-  var text = ""
-  @lines.each(line => text.add(line.value))
-  text
-}
-
 type Guest { outbox: Outbox = Outbox {}, tally: Tally = Tally() }
 
 fn Guest.visit_tables(edit self, edit visitor: Visitor) { @outbox.lines.visit(edit visitor) }

@@ -1,3 +1,9 @@
+fn Outbox.text(self) -> Text {
+  var text = ""
+  @lines.each(line => text.add(line.value))
+  text
+}
+
 fn Hall.play(edit self, beats: Int) {
   var tx = Tx.for_test()
   for _ in 0..beats { @play_beat(edit tx, Clock.monotonic()) }

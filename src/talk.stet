@@ -4,10 +4,11 @@ import shared_state
 import tasks
 import server/listener
 import ./command { Reply, Session, max_name_size, parse_name }
-import ./hall { Hall, Shared, change_hall, exit_hall, news_for }
+import ./hall { Hall, Outbox, Shared, change_hall, exit_hall, news_for }
 
 const max_guests = 500
 const max_line_size = 1024
+const batch_size = 16 << 10
 
 pub const options: listener.Options = listener.Options {
   max_connections: max_guests,
@@ -38,7 +39,7 @@ pub fn handle_connection(edit connection: listener.Connection) {
     // Whatever is in the outbox happened before the command ended, so it goes before the reply.
     if has_news(visit.name) {
       outbox = change_hall((hall, _) => hall.take_outbox(visit.name))
-      connection.send(outbox.text())
+      send_news(edit connection, outbox)
       if outbox.is_last { return }
     }
 
@@ -51,6 +52,17 @@ pub fn handle_connection(edit connection: listener.Connection) {
 }
 
 fn has_news(name: Str) -> Bool { shared_state.read(Shared, hall => hall.has_news(name)) }
+
+// A full outbox of talk is far larger than a connection's share of memory, so it goes in batches.
+fn send_news(edit connection: listener.Connection, outbox: Outbox) {
+  var batch = ""
+  outbox.lines.each(line => {
+    if batch.size >= batch_size { connection.send(replace(edit batch, "")) }
+    batch.add(line.value)
+  })
+
+  connection.send(batch)
+}
 
 // Asks until the client gives a name that is well formed and free.
 fn admit(edit connection: listener.Connection) -> Visit {
