@@ -177,7 +177,7 @@ fn Model.last_rows_of_chart(self) -> List<Text> {
 fn Hall.take_news_of_asks(edit self) -> List<Text> {
   var told = List<Text>()
   for name in @guests.keys() {
-    for line in @take_outbox(name).text().lines() {
+    for line in @take_outbox(name).text.lines() {
       if ["ask", "says no", "dance together", "dance with"].any(words => line.contains(words)) {
         told.push("{name}: {line}")
       }

@@ -1,6 +1,6 @@
 // The state that all connections share. A change runs on a draft, so if it fails or panics, the
 // hall stays as it was and the other connections carry on.
-import shared_state { Queue, SharedState, Table, Tx, Visitor }
+import shared_state { SharedState, Table, Tx, Visitor }
 import tasks
 import ./call { Ask, Call, Tally, call_stays_open, judge, open_call, warning_beats }
 import ./dance { Dance }
@@ -25,19 +25,18 @@ pub shared port Shared = SharedState<Hall>
 pub type Tempo = Int where 25 <= it <= 400
 
 // What a guest has yet to be sent. If `is_last` is set, their connection ends after that.
+// A change copies each row that it edits, so the text and the talk are shared between copies.
+// Otherwise, talk in a full hall would copy more than the speaker's memory limit allows.
 pub data Outbox {
-  // A change copies each row that it edits. So the lines are shared, or talk in a full hall would
-  // copy more than the speaker's memory limit allows.
-  lines: Queue<Frozen<Text>> = Queue(),
+  text: Frozen<Text> = Frozen.of(""),   // This is everything but talk.
+  talk: Table<Size, Remark> = Table(),  // These are numbered from 0, in the order they were said.
   is_last: Bool = false,
-  size: Size = 0,          // The bytes of all the lines that aren't talk.
-  excused_size: Size = 0,  // How much of `size` doesn't count toward falling behind.
-  talk_count: Size = 0,    // How many of the lines are talk.
+  excused_size: Size = 0,  // This much of the text doesn't count toward falling behind.
 }
 
 type Guest { outbox: Outbox = Outbox {}, tally: Tally = Tally() }
 
-fn Guest.visit_tables(edit self, edit visitor: Visitor) { @outbox.lines.visit(edit visitor) }
+fn Guest.visit_tables(edit self, edit visitor: Visitor) { @outbox.talk.visit(edit visitor) }
 
 pub type Hall {
   pub readonly floor: Floor,
@@ -445,7 +444,10 @@ pub fn Hall.describe_scores(self, viewer: Str) -> Text {
 // The key that is woken when something is added to this guest's outbox.
 pub fn news_for(name: Str) -> tasks.Notify { news_added.derive_from_text(name) }
 
-pub fn Hall.has_news(self, name: Str) -> Bool { not @guests.at(name).outbox.lines.is_empty() }
+pub fn Hall.has_news(self, name: Str) -> Bool {
+  outbox = @guests.at(name).outbox
+  not outbox.text.is_empty() or not outbox.talk.is_empty()
+}
 
 pub fn Hall.take_outbox(edit self, name: Str) -> Outbox {
   replace(edit @guests.at_to_edit(name).outbox, Outbox {})
@@ -455,9 +457,8 @@ pub fn Hall.take_outbox(edit self, name: Str) -> Outbox {
 fn Hall.tell(edit self, edit tx: Tx, name: Str, line: Str) {
   edit outbox = @guests.at_to_edit(name).outbox
   if outbox.is_last { return }
-  outbox.is_last = outbox.size + line.size > max_outbox_size + outbox.excused_size
-  text = if outbox.is_last { "You fell too far behind the band.\n" } else { "{line}\n" }
-  outbox.size += text.size
-  outbox.lines.push_back(Frozen.of(text))
+  outbox.is_last = outbox.text.size + line.size > max_outbox_size + outbox.excused_size
+  news = if outbox.is_last { "You fell too far behind the band.\n" } else { "{line}\n" }
+  outbox.text.edit_value(text => text.add(news))
   tx.wake_all(news_for(name))
 }

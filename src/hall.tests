@@ -1,6 +1,6 @@
-fn Outbox.text(self) -> Text {
+fn Outbox.whole(self) -> Text {
   var text = ""
-  @lines.each(line => text.add(line.value))
+  @each_piece(piece => text.add(piece))
   text
 }
 
@@ -15,7 +15,7 @@ test "an outbox that is never emptied stops growing" {
   _ = hall.join("Ann")
   hall.play(5000)
   outbox = hall.take_outbox("Ann")
-  expect outbox.is_last and outbox.text().size < max_outbox_size + 100
+  expect outbox.is_last and outbox.text.size < max_outbox_size + 100
 }
 
 test "a guest whom the whole hall asks at once isn't dropped, but endless asks can't pile up" {
@@ -31,7 +31,7 @@ test "a guest whom the whole hall asks at once isn't dropped, but endless asks c
 
   outbox = hall.take_outbox("Ann")
   expect outbox.is_last == (askers > 499)
-  expect outbox.text().size < max_outbox_size + room_for_asks + 100
+  expect outbox.text.size < max_outbox_size + room_for_asks + 100
 }
 
 test "talk can't pile up, drop a guest or crowd out their other news" {
@@ -44,10 +44,27 @@ test "talk can't pile up, drop a guest or crowd out their other news" {
 
   outbox = hall.take_outbox("Bob")
   expect not outbox.is_last
-  expect outbox.text()
+  expect outbox.whole()
     == "Ann says: {words}\n".repeat(1000)
       + (if count > 1000 { "You've fallen behind, and missed some talk.\n" } else { "" })
       + "Ann asks you to dance. Type yes Ann or no Ann.\n"
+}
+
+test "talk and other news reach a guest in the order that they happened" (is_talk: List<Bool>) {
+  var hall = Hall(100, Clock.monotonic()), tx = Tx.for_test(), expected = ""
+  expect hall.enter("Ann") and hall.enter("Bob")
+  for number, talks in is_talk.first_items(100) {
+    if talks {
+      _ = hall.say(edit tx, "Ann", "é{number}")
+    } else {
+      hall.tell(edit tx, "Bob", "é{number}")
+    }
+
+    expected.add(if talks { "Ann says: é{number}\n" } else { "é{number}\n" })
+  }
+
+  expect hall.has_news("Bob") == (expected != "") and not hall.has_news("Ann")
+  expect hall.take_outbox("Bob").whole() == expected and not hall.has_news("Bob")
 }
 
 test "the tempo scales the beat" { expect Hall(200, Clock.monotonic()).beat_length() == 350ms }
@@ -91,7 +108,7 @@ test "those who do as they're told always score, whoever comes and goes" (events
       :beats(count) => for _ in 0..count {
         hall.play_beat(edit tx, now)
         for name in listeners.keys() {
-          for line in hall.take_outbox(name).text().lines() {
+          for line in hall.take_outbox(name).text.lines() {
             expect not line.contains("Missed")
             step = listeners[name].hear(line) else continue
             expect hall.answer(name, step, now).starts_with("On the beat! +")
@@ -131,7 +148,7 @@ test "a run carries on when a player leaves their place to keep a promise" {
       _ = hall.say_yes(edit tx, "Bob", "Ann")
     }
 
-    for line in hall.take_outbox("Ann").text().lines() {
+    for line in hall.take_outbox("Ann").text.lines() {
       step = ann.hear(line) else continue
       run += 1
       expect hall.answer("Ann", step, now).ends_with(", {run} in a row)")
@@ -177,7 +194,7 @@ test "whenever a guest joins, each NOW they hear is for a call that they can ans
     }
 
     hall.play_beat(edit tx, now)
-    heard = hall.take_outbox("Ann").text()
+    heard = hall.take_outbox("Ann").text
   }
 
   // Nor is a call made to them and then never counted in.

@@ -56,9 +56,9 @@ fn has_news(name: Str) -> Bool { shared_state.read(Shared, hall => hall.has_news
 // A full outbox of talk is far larger than a connection's share of memory, so it goes in batches.
 fn send_news(edit connection: listener.Connection, outbox: Outbox) {
   var batch = ""
-  outbox.lines.each(line => {
+  outbox.each_piece(piece => {
     if batch.size >= batch_size { connection.send(replace(edit batch, "")) }
-    batch.add(line.value)
+    batch.add(piece)
   })
 
   connection.send(batch)
