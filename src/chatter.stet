@@ -10,11 +10,49 @@ pub type Words = Text where is_printable(it, max_words_length)
 // A line of talk in an outbox. It comes after the first `at` bytes of that outbox's text.
 pub data Remark { line: Frozen<Text>, at: Size }
 
+// This guest has been told the line, after all else, unless they're so far behind that they miss
+// it. Nothing else about them has changed.
+spec fn has_heard(before: Guest, after: Guest, line: Str) -> Bool {
+  (was, now) = (before.outbox, after.outbox)
+  count = was.talk.size()
+  if was.is_last or count > 1000 { return identical(after, before) }
+  identical(after, Guest { ..before, outbox: Outbox { ..was, talk: now.talk } })
+    and now.talk.get(count) is some(remark)
+    and remark.line.value == (if count < 1000 { line } else { missed_notice })
+    and remark.at == was.text.size
+    and every number: Size {
+      number == count or identical(now.talk.get(number), was.talk.get(number))
+    }
+}
+
 // Passes a guest's words on to everyone else, and returns the reply.
 pub fn Hall.say(edit self, edit tx: Tx, name: Str, words: Words) -> Text {
+  proved require every byte in words.bytes { byte >= ' ' and byte != 0x7f }
+
+  // Everyone else hears one line, which begins with the speaker's name, and nothing else happens.
+  claim every other: Text {
+    if other != name and (old @guests).has(other) {
+      has_heard((old @guests).at(other), @guests.at(other), "{name} says: {words}\n")
+    } else {
+      identical(@guests.get(other), (old @guests).get(other))
+    }
+  }
+
+  claim identical(self, Hall { ..old self, guests: @guests })
+
   line = Frozen.of("{name} says: {words}\n")
-  for other in @guest_names() {
-    if other != name { @tell_of_talk(edit tx, other, line) }
+  names = Set.of(@guest_names())  // With a Set, the proof knows that nobody is told twice.
+  for listener in names {
+    invariant has_same_guests(old self, self)
+    invariant every other: Text {
+      if other != name and names.has(other) and not _rest.has(other) {
+        has_heard((old @guests).at(other), @guests.at(other), line.value)
+      } else {
+        identical(@guests.get(other), (old @guests).get(other))
+      }
+    }
+
+    if listener != name { @tell_of_talk(edit tx, listener, line) }
   }
 
   "You say: {words}"
@@ -23,6 +61,11 @@ pub fn Hall.say(edit self, edit tx: Tx, name: Str, words: Words) -> Text {
 // Talk never counts toward falling behind, or one guest could drive the others out by talking
 // faster than they can read. A guest who has no room for more misses it, and is told so once.
 fn Hall.tell_of_talk(edit self, edit tx: Tx, name: Str, line: Frozen<Text>) {
+  claim has_heard((old @guests).at(name), @guests.at(name), line.value)
+  claim every other: Text {
+    other == name or identical(@guests.get(other), (old @guests).get(other))
+  }
+
   edit outbox = @guests.at_to_edit(name).outbox
   count = outbox.talk.size()
   if outbox.is_last or count > room_for_talk { return }

@@ -29,6 +29,8 @@ pub type Reply = say(Text) | nothing | goodbye
 // What a connection keeps for its guest. Nobody else sees the draft until it's submitted.
 pub data Session { name: Text, draft: Draft? = none }
 
+spec fn is_talk(line: Str) -> Bool { line.trim().cut(' ').0.lower_ascii() == "say" }
+
 pub fn Session.run(edit self, line: Str) -> Reply {
   // A guest only acts for themselves.
   claim before Hall.sit(_, _, name) { name == old @name }
@@ -38,8 +40,23 @@ pub fn Session.run(edit self, line: Str) -> Reply {
   claim before Hall.ask_anyone(_, _, name) { name == old @name }
   claim before Hall.say_yes(_, _, name, _) { name == old @name }
   claim before Hall.say_no(_, _, name, _) { name == old @name }
+  claim before Hall.say(_, _, name, _) { name == old @name }
   claim Hall.exit never called
   claim @name == old @name
+
+  // Whatever follows `say`, it's no answer and no other command.
+  claim if is_talk(line) {
+    result is :say(_)
+      and identical(self, old self)
+      and answer_call never called
+      and Hall.join never called
+      and Hall.sit never called
+      and Hall.ask never called
+      and Hall.ask_anyone never called
+      and Hall.say_yes never called
+      and Hall.say_no never called
+      and Hall.request never called
+  }
 
   (first, others) = line.trim().cut(' ')
   word = first.lower_ascii()
