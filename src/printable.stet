@@ -19,8 +19,5 @@ proof fn ascii_is_a_char(text: Str, at: Int) {
   require 0 <= at < text.size
   claim text[at] >= 128 or utf8_chars(text).has(text[at])
 
-  if text[at] < 128 {
-    utf8_chars_cut(text, at)
-    prove utf8_chars(text.bytes[at..])[0] == text[at]
-  }
+  if text[at] < 128 { utf8_chars_cut(text, at) }
 }
