@@ -36,6 +36,11 @@ A yes is a promise, and whichever of you was sitting joins. You finish this time
 are, and then come in together at an end, with your points and your runs. If either of you sits or
 hangs up first, it's off.
 
+## Talking
+Type `say Anyone for a reel?`, and every other guest is told "Ann says: Anyone for a reel?", whether
+they're dancing or not. You can say up to 200 printable characters at a time. Nothing is kept for
+those who come later.
+
 ## Composing
 `figures` lists the figures and who can dance them. A march has 16 bars, and a reel, a jig or a
 strathspey has 32. This draft keeps hold of a hand that the next figure needs:
@@ -119,6 +124,19 @@ newcomer, and that the lines shrink again.
 when an ask is replaced, withdrawn, turned down or lapses, that those who had a place come in at the
 foot, what everyone is told, and the rows in `hall`. Reading what a guest types, and that runs carry
 on, are tested on samples.
+
+### Talk
+**Proved:**
+- You only talk in your own name. What you say adds one line to what each other guest has yet to be
+  sent: your name, "says:" and your words, which hold no line feed, carriage return, escape or other
+  ASCII control. The exceptions are a guest who is being disconnected, and one who is 1,000 lines of
+  talk behind, who gets a notice that they've missed some.
+- Talk changes nothing else in the hall, and never counts toward anyone's falling behind.
+- A line that begins with the word `say` never answers a call, joins, sits, asks, says yes or no,
+  submits, quits or changes your draft.
+
+**Only tested:** which words are accepted, that they're the ones you typed, that Unicode's other
+controls are refused, the replies, and that what's waiting for a guest is sent whole and in order.
 
 ### Calls
 **Proved,** for every method of the hall:
