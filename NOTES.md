@@ -109,4 +109,5 @@
   at either end is dropped like a space, and a byte that isn't UTF-8 becomes U+FFFD. The rest is
   passed on as typed. If the words are refused, nobody else is told anything.
 - Up to 1,000 lines of talk wait for a guest who hasn't been sent them yet. In place of any more,
-  they're told once "You've fallen behind, and missed some talk." Their other news still reaches them.
+  they're told once "You've fallen behind, and missed some talk." Their other news still reaches
+  them.
