@@ -74,9 +74,16 @@ A hold from corner to corner can be kept too, as in `wheel right keep; wheel rig
 next figure doesn't send that pair back to their corners. A dosido needs free hands.
 
 ## How sure it is
+The proofs are about what the server decides, and not about your connection. They don't say that a
+call reaches you in time, or that you stay connected. A guest who falls too far behind in reading,
+or sends a line of over 1,024 bytes, is disconnected, and that counts as going home. Another guest
+can bring this about: a flood of talk can put a slow reader a minute behind, which is too far, and a
+flood of asks can get them disconnected too. REVIEWS.md has the cases.
+
 ### Dances
-Each dance is checked as it's submitted. The check is **proved** to accept it if these all hold,
-and to refuse it otherwise:
+Each dance is checked as it's submitted, by making a trace of where everyone stands and whose hands
+they hold on each beat. The check is **proved** to accept it if these all hold, and to refuse it
+otherwise:
 - Its figures fill the tune exactly.
 - On every beat of its trace, no hand holds two others, no two dancers share a spot, joined
   hands are within 5 spots, and nobody who is named for a dosido holds a hand during it.
@@ -85,24 +92,27 @@ and to refuse it otherwise:
 A tangle that the check names is really in the trace, and the band can only play a dance that has
 passed.
 
-The proof stops at the trace. That a trace is made without a panic, and has the places and hands
-that `figures` describes, is **only tested**, for each figure from each of the 24 ways to stand.
-Carrying kept hands into the next figure is tested on generated dances, as are who stays in the
-middle to keep them, and that a chart marks all the tangled arms and no others. Who a figure names,
-and reading what a composer types, are tested on samples.
+**Only tested:** the trace itself. Each figure is tried from each of the 24 ways to stand, to see
+that it doesn't crash and has the places and hands that `figures` describes. Generated dances test
+that kept hands carry into the next figure, who stays in the middle to keep them, and that a chart
+marks all the tangled arms and no others. Who a figure names, and reading what a composer types, are
+tested on samples.
 
 ### The lines
-**Proved,** for every method of the hall:
+**Proved:**
 - Only the band's beat moves anyone. An arrival adds to the waiting list, a departure puts a
   stand-in in that player's place, and neither changes the beat or the dance. No command can play
-  a beat, or sit, ask or answer for another guest, or join them except by a yes to their own ask.
+  a beat.
+- Nobody can sit, ask or answer for you. They can only put you on the floor by saying yes to your
+  own ask.
 - The lines only change on the beat after the tune's last. The couples then stand in the order that
   the dance left them in, none has the neighbors that it just had, and none stands out twice
-  running. That holds with stand-ins gone home and newcomers in. A player who has just given up a
-  place, to keep a promise or to join again under the same name, comes in opposite stand-ins. No two
-  players who are neighbors as the tune ends are neighbors the next time.
-- Everyone who was waiting then comes in at an end, and dances at once. Those who aren't promised
-  pair up in order.
+  running, even when stand-ins go home and newcomers come in.
+- No two players who are neighbors as the tune ends are neighbors the next time. A player who has
+  just given up a place, to keep a promise or to join again under the same name, comes in opposite
+  stand-ins.
+- When the lines change, everyone who was waiting comes in at an end, and dances at once. Those who
+  aren't promised pair up in order.
 - A player keeps their couple and their role until they sit, go home or keep a promise, and nobody
   has two places.
 
@@ -111,7 +121,7 @@ and no other, that a dance ends on the very spots that the next begins from, who
 newcomer, and that the lines shrink again.
 
 ### Asks and promises
-**Proved,** for every method of the hall:
+**Proved:**
 - You're promised to one guest at most, and never to yourself.
 - A promise is only made when one guest takes up another's standing ask, which named them or was
   open. The asker has the role that they asked for.
@@ -127,27 +137,29 @@ on, are tested on samples.
 
 ### Talk
 **Proved:**
-- You only talk in your own name. What you say adds one line to what each other guest has yet to be
-  sent: your name, "says:" and your words, which hold no line feed, carriage return, escape or other
-  ASCII control. The exceptions are a guest who is being disconnected, and one who is 1,000 lines of
-  talk behind, who gets a notice that they've missed some.
-- Talk changes nothing else in the hall, and never counts toward anyone's falling behind.
+- You only talk in your own name. Each other guest has one line queued for them: your name, "says:"
+  and your words. The words hold no line feed, carriage return, escape or other ASCII control.
+- Only two kinds of guest miss that line: one who is being disconnected, and one who is 1,000 lines
+  of talk behind, who gets a notice that they've missed some.
+- Talk changes nothing else in the hall, and doesn't count toward the 16 KB that a guest may fall
+  behind in reading.
 - A line that begins with the word `say` never answers a call, joins, sits, asks, says yes or no,
   submits, quits or changes your draft.
 
 **Only tested:** which words are accepted, that they're the ones you typed, that Unicode's other
-controls are refused, the replies, and that what's waiting for a guest is sent whole and in order.
+controls are refused, that a name is only letters and digits, the replies, and that what's queued
+for a guest is sent whole and in order. Nothing stops a long line from wrapping on a guest's screen,
+where its second row could look like a call or like another guest's talk.
 
 ### Calls
-**Proved,** for every method of the hall:
+**Proved:**
 - Each figure has one call, which asks each of its dancers for their step once.
 - It stays open for you until the figure's first beat is over, unless you answer, sit or go home.
   An answer that's over a beat early doesn't close it.
 - An answer scores just when it's that step, the call is still open for you, and it's within a beat
   of the figure's start. Scoring closes the call for you.
-
-**Proved,** for every change to the hall, whether or not a method makes it: while you're in the
-hall, only an answer in your name changes your points, and it never lowers them.
+- While you're in the hall, only an answer in your name changes your points, and it never lowers
+  them.
 
 **Only tested:** how many points an answer earns, runs, practice, who a figure names, the words of
 the calls, which lines count as answers, and that the hall is given the right time.
@@ -157,7 +169,7 @@ the calls, which lines count as answers, and that the hall is given the right ti
 running out of memory or seating 2^63 couples. Each house dance, known by its title and composer, is
 always either playing or in the book, and the book never holds more than 20 dances.
 
-**Only tested:** the order of dances, which guest's dance a full book drops, that a house dance keeps
-its figures, the charts, and that the band keeps playing with 500 guests, odd input or a client that
-stops reading. A command isn't proved not to panic, but if one did, it would end only its own
-connection.
+**Only tested:** the order of dances, which guest's dance a full book drops, that a house dance
+keeps its figures, the charts, and that the band keeps playing with 500 guests, odd input or a
+client that stops reading. A command isn't proved not to panic, but if one did, it would end only
+its own connection.
