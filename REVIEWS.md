@@ -48,3 +48,60 @@ NOTES.md allows each of these, or the rules don't cover it, but each could hurt 
 5. **One person can fill the band's list of new dances,** by submitting under 20 names in turn,
    which took under a second. The next composer was told "The band has too many new dances to
    learn."
+
+## 2027-01-08, of 9b8a58e
+The code is as it was for the review above, whose findings I didn't try again. I read all of it, and
+tried the built server over loopback on dances, the lines and the band's book:
+- Every figure from each of the 24 ways to stand, alone and after every figure that keeps hands,
+  which is 137,280 drafts. Each ended where a separate model of `figures` said, and its `chart`
+  marked a tangle just when the reply named one.
+- 498 promised guests dancing each house dance twice, by what they were told alone. All 27,548
+  answers had the right score, bonus included.
+- 24 small halls, each with 35 times through of random joins, sits, asks and promises. What players
+  were told agreed with `hall`, and the lines shrank to six couples once everyone had sat.
+- Up to 499 guests sending `chart`, `hall`, `scores` or asks without pause, and 250 sending `sit`
+  and `join`. Nobody was dropped, and a 0.7 s beat took 0.73 s at worst in the counts that I timed.
+  498 hanging up at once didn't hold up the band, and left no guest behind.
+- Half a line left for two minutes, a piped script with CRLF, a line of just 1,024 bytes, talk that
+  looks like HTTP, the server suspended for 70 s, SIGTERM, and tempos at and past the limits.
+
+### Bug: revising a dance in a full book throws out another guest's dance
+**Input.** With `--tempo 400`, 17 guests, G1 to G17, each submit one dance, D1 to D17:
+
+    compose march D1
+    add circle left; circle right; partners swing; ones cast
+    submit
+
+Once all have been played, `dances` shows "The Puffins' Reel" playing, and 20 in the book, with D1
+among them. G17 now revises their own dance, under the same title:
+
+    compose march D17
+    add circle right; circle left; partners swing; ones cast
+    submit
+
+**Right answer.** The new D17 takes the old one's place, and D1 stays. NOTES.md says that the book
+has one dance for each title and composer, and that a guest's dance goes "when it has too many". A
+revision adds no title, so there's still room for them all.
+
+**What it did.** As the revision began, D1 was gone for good, while `dances` listed D17 twice, as
+"Playing" and as "Later". When the band moved on, the book held only 19.
+
+### For the owner to decide
+1. **A sentence that begins with `quit` or `sit` is carried out,** which matters now that guests
+   talk, and can forget the `say`. Ann, dancing and promised to Bob, typed `sit with me`, and lost
+   her place and the promise. `Quit pushing, Bob!` then sent her home, with the loss of her score
+   and draft. Should those commands be refused when more words follow, as an answer is?
+2. **Whoever next has a name can replace that guest's dances.** Ann's "Mine" was in the book, and
+   she went home. Another client gave the name Ann, and submitted other figures as "Mine". The book
+   then had one "Mine", still "by Ann". There are no accounts, but a score, a draft and asks aren't
+   passed on with a name.
+3. **One guest can keep the band on one dance,** under one name, by typing `submit` again once it
+   has begun. It was played eight times running, till I stopped. Others' new dances would still get
+   a turn, but nothing in the book does.
+4. **Stand-ins share names, so it can look as if rule 2 were broken.** Ann joins, and Bob types
+   `sit` and `join` in each time through. By the fourth, `hall` shows one name in two places, with
+   just 14 stand-ins on the floor. Of the 24 random halls, 20 had two of one name in a single set,
+   and in 22 a player had a neighbor of the same name, such as "(Ailsa)", twice running.
+5. **`figures` offers four figures that can never be danced:** `partners cast`, `partners lead`,
+   `neighbors cast` and `neighbors lead`. Each is a tangle from all 24 ways to stand, and nothing
+   tells a composer that no other lead-in would help.
