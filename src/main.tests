@@ -7,6 +7,10 @@ fn with_server(scenario: fn()) {
   scenarios.run(main, settings: ["--listen", "127.0.0.1:8090"], scenario)
 }
 
+fn with_fastest_band(scenario: fn()) {
+  scenarios.run(main, settings: ["--listen", "127.0.0.1:8090", "--tempo", "400"], scenario)
+}
+
 // Sends a line on the named connection, which stays open, and returns what arrives next.
 fn send(connection: Str, line: Str) -> Text {
   write_bytes(connection, "{line}\n", 1s).bytes().utf8_lossy()
@@ -672,6 +676,54 @@ test "a guest who reads slowly misses some of a flood of talk, but keeps their p
     expect couples("Bob").has("Ann Bob ones")
     _ = send("Ann", "say Sorry")
     _ = hear("Bob", "Ann says: Sorry\n")
+  })
+}
+
+const too_fast = "You're talking too fast. Try again in a moment.\n"
+const too_noisy = "The hall is too noisy. Try again in a moment.\n"
+
+test "a dancer who is slow to read keeps their place through a flood of talk" with scenarios {
+  with_server(() => {
+    start_dancing()
+    enter("Eve")
+    words = "a".repeat(200)
+    var replies = ""
+    for _ in 0..30 { replies.add(send("Eve", "say {words}\n".repeat(100))) }
+
+    wait(2m)  // Bob reads nothing at all in this time.
+    expect send("Eve", "who").ends_with("Here tonight: Ann, Bob, Eve\n")
+    expect couples("Eve").any(row => row.starts_with("Ann Bob"))
+    expect replies == "You say: {words}\n".repeat(5) + too_fast.repeat(2995)
+    heard = catch_up("Bob")
+    expect heard.count("Eve says") == 5 and not heard.contains("missed some talk")
+  })
+}
+
+// Leaves out the headings of the dances, which even a guest who is sitting hears.
+fn without_headings(heard: Str) -> Text {
+  heard.lines().filter(line => not line.starts_with("==")).map(line => "{line}\n").join("")
+}
+
+test "in ten seconds by the clock, a guest may make 5 remarks, and the hall 20" with scenarios {
+  with_fastest_band(() => {
+    enter_all(["Ann", "Bob", "Cat", "Dan", "Eve"])
+    for name in ["Ann", "Bob", "Cat", "Dan"] {
+      expect send(name, "say Hi\n".repeat(5)).ends_with("You say: Hi\n".repeat(5))
+    }
+
+    _ = send("Dan", "quit")
+    expect send("Eve", "say Hello").ends_with("Dan says: Hi\n{too_noisy}")
+    expect send("Ann", "say Hello").ends_with("Dan says: Hi\n{too_fast}")
+    expect send("Ann", "say") == "Type say WORDS, with up to 200 printable characters.\n"
+
+    wait(5200ms)
+    expect without_headings(send("Eve", "say Hello\n".repeat(5))) == too_noisy.repeat(5)
+    wait(6s)
+    expect without_headings(send("Eve", "say Now\n".repeat(5))) == "You say: Now\n".repeat(5)
+    for name in ["Ann", "Bob", "Cat"] {
+      expect catch_up(name).lines().filter(line => line.starts_with("Eve")).join("\n") + "\n"
+        == "Eve says: Now\n".repeat(5)
+    }
   })
 }
 
