@@ -1,9 +1,7 @@
 # Notes
 
 ## Open questions about the spec
-- Should there be a limit on how fast a guest may talk? The ticket gives none, so for now one guest
-  can fill everyone's screen. That mustn't cost anyone their place (rule 5), so a guest who is 1,000
-  lines of talk behind misses the next ones, though the ticket says that every guest is told.
+None.
 
 ## Rules that must always hold
 1. A dance is accepted only if it fills its tune exactly.
@@ -108,6 +106,9 @@
 - The words are 1 to 200 printable characters, trimmed, counted and judged as a title is. So a tab
   at either end is dropped like a space, and a byte that isn't UTF-8 becomes U+FFFD. The rest is
   passed on as typed. If the words are refused, nobody else is told anything.
+- The words are judged first, then the guest's limit on remarks, and then the hall's. A refused
+  remark reaches nobody, and counts toward neither. One that was made counts until it's just 10
+  seconds old. A guest's own count goes home with them, but the hall's keeps their remarks.
 - Up to 1,000 lines of talk wait for a guest who hasn't been sent them yet. In place of any more,
   they're told once "You've fallen behind, and missed some talk." Their other news still reaches
   them.

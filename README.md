@@ -41,6 +41,9 @@ Type `say Anyone for a reel?`, and every other guest is told "Ann says: Anyone f
 they're dancing or not. You can say up to 200 printable characters at a time. Nothing is kept for
 those who come later.
 
+In any 10 seconds by the clock, whatever the tempo, you may make 5 remarks, and the whole hall 20.
+So a few guests can use up the hall's talk, and the rest are then told to try again in a moment.
+
 ## Composing
 `figures` lists the figures and who can dance them. A march has 16 bars, and a reel, a jig or a
 strathspey has 32. This draft keeps hold of a hand that the next figure needs:

@@ -3,7 +3,9 @@ import shared_state
 import ./compose { Mistake }
 import ./dance { Draft }
 import ./figure { Step }
-import ./hall { Hall, Refusal, Shared, Words, answer_call, change_hall, max_words_length }
+import ./hall {
+  Hall, Refusal, Shared, TalkRefusal, Words, answer_call, change_hall, max_words_length,
+}
 import ./lines { Role }
 import ./view
 
@@ -40,7 +42,7 @@ pub fn Session.run(edit self, line: Str) -> Reply {
   claim before Hall.ask_anyone(_, _, name) { name == old @name }
   claim before Hall.say_yes(_, _, name, _) { name == old @name }
   claim before Hall.say_no(_, _, name, _) { name == old @name }
-  claim before Hall.say(_, _, name, _) { name == old @name }
+  claim before Hall.say(_, _, name, _, _) { name == old @name }
   claim Hall.exit never called
   claim @name == old @name
 
@@ -68,6 +70,7 @@ pub fn Session.run(edit self, line: Str) -> Reply {
     match problem {
       Mistake(mistake) => mistake.advice
       Refusal(refusal) => refusal.explain()
+      TalkRefusal(refusal) => refusal.advice
     }
   })
 }
@@ -98,7 +101,7 @@ fn Session.carry_out(edit self, word: Str, rest: Str) -> Text {
     "say" => {
       words = Words.of(rest)
         else return "Type say WORDS, with up to {max_words_length} printable characters."
-      change_hall((hall, tx) => hall.say(edit tx, name, words))
+      change_hall((hall, tx) => hall.say(edit tx, name, words, Clock.monotonic()))
     }
     "scores" => shared_state.read(Shared, hall => hall.describe_scores(name))
     "hall" => shared_state.read(Shared, hall => view.hall(hall.floor, hall.invitations, name))

@@ -1,5 +1,6 @@
 // The state that all connections share. A change runs on a draft, so if it fails or panics, the
 // hall stays as it was and the other connections carry on.
+import rate_limit { Window, WindowLimit }
 import shared_state { SharedState, Table, Tx, Visitor }
 import tasks
 import ./call { Ask, Call, Tally, call_stays_open, judge, open_call, warning_beats }
@@ -34,7 +35,7 @@ pub data Outbox {
   excused_size: Size = 0,  // This much of the text doesn't count toward falling behind.
 }
 
-type Guest { outbox: Outbox = Outbox {}, tally: Tally = Tally() }
+type Guest { outbox: Outbox = Outbox {}, tally: Tally = Tally(), remarks_made: Window = Window() }
 
 fn Guest.visit_tables(edit self, edit visitor: Visitor) { @outbox.talk.visit(edit visitor) }
 
@@ -45,6 +46,7 @@ pub type Hall {
   beat_began: MonotonicTime,
   guests: Table<Text, Guest> = Table(),
   pub readonly invitations: Invitations = Invitations(),
+  remarks_made: Window = Window(),  // This counts those of guests who have gone home, too.
 }
   // Only the band moves anyone. Whatever a guest does, the same dancers or their stand-ins are in
   // the same places, on the same beat of the same dance.

@@ -39,7 +39,10 @@ test "talk can't pile up, drop a guest or crowd out their other news" {
   expect hall.enter("Ann") and hall.enter("Bob")
   words = "🎻".repeat(200)
   count = each(1000, 1001, 5000)
-  for _ in 0..count { _ = hall.say(edit tx, "Ann", words) }
+  for number in 0..count {
+    _ = hall.say(edit tx, "Ann", words, Clock.monotonic() + 2s * number)
+  }
+
   _ = hall.ask(edit tx, "Ann", "Bob", :lark)
 
   outbox = hall.take_outbox("Bob")
@@ -48,6 +51,9 @@ test "talk can't pile up, drop a guest or crowd out their other news" {
     == "Ann says: {words}\n".repeat(1000)
       + (if count > 1000 { "You've fallen behind, and missed some talk.\n" } else { "" })
       + "Ann asks you to dance. Type yes Ann or no Ann.\n"
+
+  _ = hall.say(edit tx, "Ann", "Sorry", Clock.monotonic() + 2s * count)
+  expect hall.take_outbox("Bob").whole() == "Ann says: Sorry\n"
 }
 
 test "talk and other news reach a guest in the order that they happened" (is_talk: List<Bool>) {
@@ -55,7 +61,7 @@ test "talk and other news reach a guest in the order that they happened" (is_tal
   expect hall.enter("Ann") and hall.enter("Bob")
   for number, talks in is_talk.first_items(100) {
     if talks {
-      _ = hall.say(edit tx, "Ann", "é{number}")
+      _ = hall.say(edit tx, "Ann", "é{number}", Clock.monotonic() + 2s * number)
     } else {
       hall.tell(edit tx, "Bob", "é{number}")
     }
@@ -133,6 +139,51 @@ test "those who do as they're told always score, whoever comes and goes" (events
     if event is not :beats(_) { expect (hall.floor.beat, hall.floor.frame()) == before }
     on_floor = hall.floor.lines.players_in(0, hall.floor.lines.couples.size) + hall.floor.waiting
     expect on_floor.sorted() == listeners.keys().filter(name => listeners[name].has_joined).sorted()
+  }
+}
+
+type Few = Int where 0 <= it <= 7
+
+type Chat =
+  | say(Player, times: Few)
+  | everyone_says(times: Few)
+  | hang_up(Player)
+  | wait(seconds: Few)
+
+type Chats = List<Chat> where it.size <= 40
+
+test "a remark is refused just when the last ten seconds have had enough" (chats: Chats) {
+  var now = Clock.monotonic(), tx = Tx.for_test()
+  var hall = Hall(400, now), recent = List<(Player?, MonotonicTime)>()
+  expect hall.enter("Listener") and Player.all.all(player => hall.enter(player.name))
+  for chat in chats {
+    var speakers = List<Player>()
+    match chat {
+      :say(player, times) => speakers = List.filled(times, player)
+      :everyone_says(times) => speakers = Player.all.flat_map(player => List.filled(times, player))
+      :hang_up(player) => {
+        hall.exit(edit tx, player.name)
+        expect hall.enter(player.name)
+        recent = recent.map(((who, at)) => (if who == player { none } else { who }, at))
+      }
+      :wait(seconds) => now += 1s * seconds
+    }
+
+    recent.retain(((_, at)) => now - at < 10s)
+    for player in speakers {
+      var heard = ""
+      if recent.count(((who, _)) => who == player) >= 5 {
+        expect hall.say(edit tx, player.name, "Hi", now) fails :too_fast
+      } else if recent.size >= 20 {
+        expect hall.say(edit tx, player.name, "Hi", now) fails :too_noisy
+      } else {
+        expect hall.say(edit tx, player.name, "Hi", now) == "You say: Hi"
+        recent.push((player, now))
+        heard = "{player.name} says: Hi\n"
+      }
+
+      expect hall.take_outbox("Listener").whole() == heard
+    }
   }
 }
 

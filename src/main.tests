@@ -659,23 +659,14 @@ test "guests who talk at once are all heard, and in the same order by everyone" 
   })
 }
 
-test "a guest who reads slowly misses some of a flood of talk, but keeps their place"
-    with scenarios {
+test "of the guests who talk at once, just twenty remarks are heard" with scenarios {
   with_server(() => {
-    start_dancing()
-    enter("Cat")
-    lines = "say {"a".repeat(200)}\n".repeat(100)
-    for _ in 0..15 {
-      expect send("Ann", "{lines}who").count("You say") == 100
-      expect catch_up("Cat").count("Ann says") == 100
-    }
-
-    heard = catch_up("Bob")
-    expect 1000 < heard.count("Ann says") < 1500
-    expect heard.count("You've fallen behind, and missed some talk.\n") == 1
-    expect couples("Bob").has("Ann Bob ones")
-    _ = send("Ann", "say Sorry")
-    _ = hear("Bob", "Ann says: Sorry\n")
+    names = ["Ann", "Bob", "Cat", "Dan", "Eve"]
+    enter_all(["Ann", "Bob", "Cat", "Dan", "Eve", "Fay"])
+    replies = simulate(only: [], () => tasks.map(names, name => send(name, "say Hi\n".repeat(5))))
+    all = replies.join("")
+    expect all.count("You say") == 20 and all.count(too_noisy) == 5
+    expect catch_up("Fay").count("says: Hi") == 20
   })
 }
 

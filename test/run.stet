@@ -45,16 +45,23 @@ fn check_promises(clients: [net.Conn]) {
   }
 }
 
-// The whole hall says the longest words at once, and everyone hears all of it.
+// The whole hall says the longest words at once, and everyone hears the twenty that it has room
+// for.
 fn check_talk(clients: [net.Conn]) {
   words = "🎻".repeat(200)
   for client in clients { client.add("say {words}\n".bytes) }
+  var refused = 0
   for client in clients {
     var heard = List<u8>()
-    while heard.utf8_lossy().count(": {words}\n") < max_guests {
+    client.add("who\n".bytes)
+    while heard.utf8_lossy().count(": {words}\n") < 20 or not heard.contains("Here tonight") {
       heard.append(client.next() else panic("a guest was dropped while the hall talked"))
     }
+
+    refused += heard.utf8_lossy().count("The hall is too noisy.")
   }
+
+  if refused != max_guests - 20 { panic("{refused} remarks were refused") }
 }
 
 fn main() {
