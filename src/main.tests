@@ -544,6 +544,45 @@ test "two guests who ask each other at once make one promise" with scenarios {
   })
 }
 
+const too_many_asks = "Bob has had too many asks. Try again in a moment.\n"
+
+test "a dancer who is slow to read keeps their place through a flood of asks" with scenarios {
+  with_server(() => {
+    start_dancing()
+    var replies = List<Text>()
+    for number in 0..10 { replies.push(ask_bob_and_go(number)) }
+    replies.extend(tasks.map(List.filled_by(990, at => at + 10), max_tasks: 50, ask_bob_and_go))
+
+    expect replies[..10].all(reply => reply.contains("You've asked Bob to dance.\n"))
+    expect replies[10..].all(reply => reply.contains(too_many_asks))
+    wait(2m)  // Bob reads nothing at all in this time.
+    expect catch_up("Bob").count("asks you to dance") == 10
+    expect couples("Bob").any(row => row.starts_with("Ann Bob"))
+  })
+}
+
+fn ask_bob_and_go(number: Int) -> Text {
+  reply = send("S{number}", "S{number}\nask Bob\nquit")
+  close("S{number}")
+  reply
+}
+
+test "too many asks is the last refusal, changes nothing, and never stops a yes" with scenarios {
+  with_server(() => {
+    enter_all(["Bob", "Cat", "Dan"])
+    _ = send("Cat", "ask Dan")
+    for number in 0..10 {
+      expect send("G{number}", "G{number}\nask Bob").ends_with("You've asked Bob to dance.\n")
+    }
+
+    expect send("G0", "ask Bob") == "You've asked Bob already this time through.\n"
+    expect send("Cat", "ask Bob") == too_many_asks
+    expect send("Dan", "no Cat").ends_with("You turn Cat down.\n")
+    expect send("Bob", "ask Cat").ends_with("You've asked Cat to dance.\n")
+    expect send("Cat", "ask Bob").contains("Bob and Cat will dance together next time.\n")
+  })
+}
+
 test "what a guest says is told once to everyone else, wherever they are" with scenarios {
   with_server(() => {
     start_dancing()
