@@ -17,7 +17,7 @@ const busiest_dance: Text =
   "compose jig {"🎻".repeat(40)}\nadd {"neighbors set; ".repeat(15)}" + "neighbors cross\nsubmit"
 
 // What a stranger can type that Bob may be told of.
-type Deed = talk | submit | join | sit | ask_anyone | say_yes | say_no
+type Deed = talk | submit | join | sit | ask | ask_anyone | say_yes | say_no
 
 fn Deed.lines(self) -> Text {
   match self {
@@ -25,6 +25,7 @@ fn Deed.lines(self) -> Text {
     :submit => busiest_dance
     :join => "join"
     :sit => "sit"
+    :ask => "ask Bob"
     :ask_anyone => "ask"
     :say_yes => "yes Bob"
     :say_no => "no Bob"
