@@ -24,6 +24,8 @@ None.
 13. Whatever I say reaches others as one line that begins with my name, so I can't pass for the
     caller or for another guest.
 14. What I say is never taken for an answer to a call, or for any other command.
+15. If I read 2,000 bytes a second, nothing that other guests type can get me disconnected, however
+    often they come and go.
 
 ## Other rules
 - The hall holds 500 guests, and a line is at most 1,024 bytes. A longer one ends the connection,
@@ -84,8 +86,11 @@ None.
   promises another. The guest asked is never told that an ask has ended.
 - A refusal changes nothing, and is the first of these that applies: a malformed line or name, a
   guest who isn't here, yourself, no ask to answer, you're promised, they're promised, you're
-  partners in the lines already, and you've asked them already since the lines last changed. Being
-  partners never stops a no, and having asked never stops a yes.
+  partners in the lines already, you've asked them already since the lines last changed, and they've
+  had too many asks. Being partners never stops a no, and neither of the last two stops a yes.
+- An ask by name counts toward the limit of the guest asked until it's just 10 seconds old, even if
+  it has ended. A refused one doesn't count, and nor does a yes. The count goes home with the guest
+  asked.
 - When a promise is made, whichever of the two was sitting joins, the asker first. After the promise
   they're told all that `join` would tell them. One who has a place dances and scores there until
   the tune ends.

@@ -32,6 +32,9 @@ Type `ask Bob`, or `ask Bob as robin` if you'd rather not be the lark. He answer
 you in `hall` as looking, so that anyone can say yes. An ask lapses as the lines change for the
 second time, and you can ask each guest once in a time through.
 
+A guest may be asked by name 10 times in any 10 seconds, by the clock. So a few guests can use up
+someone's asks, and others then have to try again in a moment. That never stops a yes.
+
 A yes is a promise, and whichever of you was sitting joins. You finish this time through where you
 are, and then come in together at an end, with your points and your runs. If either of you sits or
 hangs up first, it's off.
@@ -79,9 +82,11 @@ next figure doesn't send that pair back to their corners. A dosido needs free ha
 ## How sure it is
 The proofs are about what the server decides, and not about your connection. They don't say that a
 call reaches you in time, or that you stay connected. A guest who falls too far behind in reading,
-or sends a line of over 1,024 bytes, is disconnected, and that counts as going home. Another guest
-can bring this about: a flood of talk can put a slow reader a minute behind, which is too far, and a
-flood of asks can get them disconnected too. REVIEWS.md has the cases.
+or sends a line of over 1,024 bytes, is disconnected, and that counts as going home.
+
+**Only tested:** that other guests can't get you disconnected if you read 2,000 bytes a second.
+Generated crowds come and go, and type the longest of all that you can be told, at the fastest
+tempo. If you read more slowly than that, a hall that talks at its limit can still outrun you.
 
 ### Dances
 Each dance is checked as it's submitted, by making a trace of where everyone stands and whose hands

@@ -2,6 +2,7 @@
 part of hall
 
 const lapse_notice = "Your ask has lapsed."
+const ask_limit = WindowLimit { n: 10, per: 10s }  // This is on the guest who is asked.
 
 // Why an ask or an answer to one is refused. If several apply, the first is given.
 pub type Refusal =
@@ -12,6 +13,7 @@ pub type Refusal =
   | promised(Text)
   | partners_already
   | asked_already(Text)
+  | too_many_asks(Text)
 
 pub fn Refusal.explain(self) -> Text {
   match self {
@@ -22,6 +24,7 @@ pub fn Refusal.explain(self) -> Text {
     :promised(name) => "{name} is promised already."
     :partners_already => "You're partners already."
     :asked_already(name) => "You've asked {name} already this time through."
+    :too_many_asks(name) => "{name} has had too many asks. Try again in a moment."
   }
 }
 
@@ -69,7 +72,14 @@ spec fn has_said_yes(before: Hall, after: Hall, name: Str, asker: Str) -> Bool {
 
 // Asks another guest to dance, and returns the reply. `role` is the asker's. If the other has asked
 // first, this is a yes.
-pub fn Hall.ask(edit self, edit tx: Tx, name: Str, other: Str, role: Role) -> Text {
+pub fn Hall.ask(
+  edit self,
+  edit tx: Tx,
+  name: Str,
+  other: Str,
+  role: Role,
+  now: MonotonicTime,
+) -> Text {
   require @guests.has(name)
   claim identical(@floor, old @floor) or has_said_yes(old self, self, name, other)
   claim adds_at_most(old self, self, Invitation { from: name, to: other, role })
@@ -79,6 +89,11 @@ pub fn Hall.ask(edit self, edit tx: Tx, name: Str, other: Str, role: Role) -> Te
   @check_can_pair(name, other)
   if @invitations.between(other, name) is some(theirs) { return @accept(edit tx, name, theirs) }
   if @invitations.has_asked(name, other) { fail Refusal.asked_already(other) }
+  if @guests.at(other).asks_received.remaining(ask_limit, now) == 0 {
+    fail Refusal.too_many_asks(other)
+  }
+
+  _ = @guests.at_to_edit(other).asks_received.try_take(ask_limit, now)
   @invitations.add(Invitation { from: name, to: other, role })
   @tell_of_ask(edit tx, other, name)
   "You've asked {other} to dance."
@@ -134,8 +149,7 @@ fn Hall.check_can_pair(self, name: Str, other: Str) {
   if @floor.lines.partner_of(name) == other { fail Refusal.partners_already }
 }
 
-// The whole hall can ask one guest before that guest's task has a turn to send anything. They
-// haven't fallen behind, so they mustn't be disconnected for it.
+// A guest can't help being asked, so asks have room of their own in an outbox.
 fn Hall.tell_of_ask(edit self, edit tx: Tx, name: Str, asker: Str) {
   line = "{asker} asks you to dance. Type yes {asker} or no {asker}."
   edit outbox = @guests.at_to_edit(name).outbox

@@ -10,6 +10,8 @@ data Model {
   waiting: List<Text> = [],
   asks: List<ModelAsk> = [],
   asked: List<(Text, Text)> = [],
+  seconds: Int = 0,
+  times_asked: List<(Text, Int)> = [],  // Who was asked by name, and on which second.
   promises: List<(Text, Text)> = [],
   told: List<Text> = [],  // As in "Ann: Your ask has lapsed."
 }
@@ -44,6 +46,11 @@ fn Model.address(edit self, me: Str, word: Str, them: Str, role: Role = :lark) -
 
   if theirs is [ask] { return @promise(me, ask) }
   if @asked.has((me, them)) { return "You've asked {them} already this time through." }
+  if @times_asked.count(((name, at)) => name == them and @seconds - at < 10) >= 10 {
+    return "{them} has had too many asks. Try again in a moment."
+  }
+
+  @times_asked.push((them, @seconds))
   @asked.push((me, them))
   @asks = @asks.filter(ask => ask.from != me) + [ModelAsk { from: me, to: them, role }]
   @told.push("{them}: {me} asks you to dance. Type yes {me} or no {me}.")
@@ -102,6 +109,7 @@ fn Model.go_home(edit self, me: Str) {
 
   @asks.retain(ask => ask.to != me)
   @asked.retain(((from, to)) => from != me and to != me)
+  @times_asked.retain(((name, _)) => name != me)
   @here.retain(name => name != me)
 }
 
@@ -188,6 +196,7 @@ fn Hall.take_news_of_asks(edit self) -> List<Text> {
 }
 
 type Friend = ann | bob | cat | dan | eve
+type Dozen = Int where 0 <= it <= 12
 
 type Action =
   | ask(Friend, Friend, Role)
@@ -198,12 +207,13 @@ type Action =
   | sit(Friend)
   | go_home(Friend)
   | change_lines
+  | wait(seconds: Dozen)
 
 fn Action.actor(self) -> Friend? {
   match self {
     :ask(me, _, _) | :yes(me, _) | :no(me, _) => me
     :ask_anyone(me) | :join(me) | :sit(me) | :go_home(me) => me
-    :change_lines => none
+    :change_lines | :wait(_) => none
   }
 }
 
@@ -214,14 +224,14 @@ fn first_line(command: fn() -> Text fails Refusal) -> Text {
 }
 
 fn compare_with_model(actions: [Action]) {
-  now = Clock.monotonic()
+  var now = Clock.monotonic()
   var hall = Hall(100, now), tx = Tx.for_test(), began = Lines()
   var model = Model { couples: began.couples }
   for action in actions {
     me = action.actor()?.name else ""
     if me != "" and hall.enter(me) { model.here.push(me) }
     match action {
-      :ask(_, them, role) => expect first_line(() => hall.ask(edit tx, me, them.name, role))
+      :ask(_, them, role) => expect first_line(() => hall.ask(edit tx, me, them.name, role, now))
         == model.address(me, "ask", them.name, role)
       :ask_anyone(_) =>
         expect first_line(() => hall.ask_anyone(edit tx, me)) == model.ask_anyone(me)
@@ -248,6 +258,10 @@ fn compare_with_model(actions: [Action]) {
         model.change_lines(began, hall.floor.lines)
         began = hall.floor.lines
       }
+      :wait(seconds) => {
+        now += 1s * seconds
+        model.seconds += seconds
+      }
     }
 
     expect hall.floor.lines.couples == model.couples
@@ -261,6 +275,20 @@ fn compare_with_model(actions: [Action]) {
 test "asks and promises go as the model says" (rounds: List<List<Action>>) {
   // Several lists make a longer evening than one does, in which more asks are answered.
   compare_with_model(rounds.first_items(6).flat_map(round => round))
+}
+
+// Eve asks Bob and goes home, this many times. Then there's a pause, and then some other actions.
+data Bout { asks: Dozen, pause: Dozen, actions: List<Action> }
+
+test "asks go as the model says while one guest is being pestered" (bouts: List<Bout>) {
+  var actions: List<Action> = [:sit(:bob)]
+  for bout in bouts.first_items(6) {
+    for _ in 0..bout.asks { actions.extend([:ask(:eve, :bob, :lark), :go_home(:eve)]) }
+    actions.push(:wait(bout.pause))
+    actions.extend(bout.actions.first_items(8))
+  }
+
+  compare_with_model(actions)
 }
 
 test "any three asks or answers go as the model says, among partners and a guest who is sitting" {

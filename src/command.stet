@@ -38,7 +38,7 @@ pub fn Session.run(edit self, line: Str) -> Reply {
   claim before Hall.sit(_, _, name) { name == old @name }
   claim before Hall.join(_, name) { name == old @name }
   claim before Hall.answer(_, name, _, _) { name == old @name }
-  claim before Hall.ask(_, _, name, _, _) { name == old @name }
+  claim before Hall.ask(_, _, name, _, _, _) { name == old @name }
   claim before Hall.ask_anyone(_, _, name) { name == old @name }
   claim before Hall.say_yes(_, _, name, _) { name == old @name }
   claim before Hall.say_no(_, _, name, _) { name == old @name }
@@ -88,7 +88,7 @@ fn Session.carry_out(edit self, word: Str, rest: Str) -> Text {
     "ask" if rest.is_empty() => change_hall((hall, tx) => hall.ask_anyone(edit tx, name))
     "ask" => {
       (other, role) = parse_ask(rest) else return "Type ask NAME, ask NAME as robin, or just ask."
-      change_hall((hall, tx) => hall.ask(edit tx, name, other, role))
+      change_hall((hall, tx) => hall.ask(edit tx, name, other, role, Clock.monotonic()))
     }
     "yes" => {
       asker = parse_name(rest) else return "Type yes NAME, to dance with someone who has asked you."

@@ -16,7 +16,7 @@ import ./view
 part asking, chatter
 
 const max_outbox_size = 16 << 10  // A guest who falls further behind than this is disconnected.
-const room_for_asks = 40 << 10    // This holds one ask from each guest of a full hall.
+const room_for_asks = 40 << 10    // This is over nine minutes of asks, at their limit.
 const leaders_shown = 10
 const news_added = tasks.Notify.new()
 
@@ -35,7 +35,12 @@ pub data Outbox {
   excused_size: Size = 0,  // This much of the text doesn't count toward falling behind.
 }
 
-type Guest { outbox: Outbox = Outbox {}, tally: Tally = Tally(), remarks_made: Window = Window() }
+type Guest {
+  outbox: Outbox = Outbox {},
+  tally: Tally = Tally(),
+  remarks_made: Window = Window(),
+  asks_received: Window = Window(),
+}
 
 fn Guest.visit_tables(edit self, edit visitor: Visitor) { @outbox.talk.visit(edit visitor) }
 

@@ -18,14 +18,14 @@ test "an outbox that is never emptied stops growing" {
   expect outbox.is_last and outbox.text.size < max_outbox_size + 100
 }
 
-test "a guest whom the whole hall asks at once isn't dropped, but endless asks can't pile up" {
+test "a guest whom the whole hall asks in turn isn't dropped, but endless asks can't pile up" {
   var hall = Hall(100, Clock.monotonic()), tx = Tx.for_test()
   expect hall.enter("Ann")
   askers = each(499, 5000)
   for number in 0..askers {
     name = number.zero_pad(12)
     expect hall.enter(name)
-    _ = hall.ask(edit tx, name, "Ann", :lark)
+    _ = hall.ask(edit tx, name, "Ann", :lark, Clock.monotonic() + 1s * number)
     hall.exit(edit tx, name)
   }
 
@@ -43,7 +43,7 @@ test "talk can't pile up, drop a guest or crowd out their other news" {
     _ = hall.say(edit tx, "Ann", words, Clock.monotonic() + 2s * number)
   }
 
-  _ = hall.ask(edit tx, "Ann", "Bob", :lark)
+  _ = hall.ask(edit tx, "Ann", "Bob", :lark, Clock.monotonic())
 
   outbox = hall.take_outbox("Bob")
   expect not outbox.is_last
@@ -195,7 +195,7 @@ test "a run carries on when a player leaves their place to keep a promise" {
   for beat in 0..150 {  // The lines change after 40 beats, and again after 80.
     hall.play_beat(edit tx, now)
     if beat == 60 {
-      _ = hall.ask(edit tx, "Ann", "Bob", :robin)
+      _ = hall.ask(edit tx, "Ann", "Bob", :robin, now)
       _ = hall.say_yes(edit tx, "Bob", "Ann")
     }
 

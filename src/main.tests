@@ -567,6 +567,17 @@ fn ask_bob_and_go(number: Int) -> Text {
   reply
 }
 
+test "the limit on asks goes by the clock, and not by the band" with scenarios {
+  with_fastest_band(() => {
+    enter("Bob")
+    for number in 0..10 { _ = ask_bob_and_go(number) }
+    wait(9500ms)  // The lines change in this time.
+    expect ask_bob_and_go(10).contains(too_many_asks)
+    wait(700ms)
+    expect ask_bob_and_go(11).contains("You've asked Bob to dance.\n")
+  })
+}
+
 test "too many asks is the last refusal, changes nothing, and never stops a yes" with scenarios {
   with_server(() => {
     enter_all(["Bob", "Cat", "Dan"])

@@ -22,15 +22,22 @@ fn ask(client: net.Conn, lines: Str, until: Str) -> Text {
   hear(client, until)
 }
 
-// The whole hall asks one guest, and then everyone leaves their partner for another.
+// The whole hall asks one guest, who hears ten of them. Then everyone leaves their partner for
+// another.
 fn check_promises(clients: [net.Conn]) {
-  for client in clients[2..] { client.add("ask P0z as robin\n".bytes) }
-  for client in clients[2..] { _ = hear(client, "You've asked P0z to dance.") }
-  if ask(clients[0], "who", "Here tonight").count("asks you to dance") != max_guests - 2 {
-    panic("the guest whom everyone asked didn't hear every ask")
+  half = max_guests / 2
+  _ = ask(clients[half], "ask P0z as robin", "You've asked P0z to dance.")
+  for client in clients[2..] { client.add("ask P0z as robin\nwho\n".bytes) }
+  var refused = 0
+  for client in clients[2..] {
+    refused += hear(client, "Here tonight").count("P0z has had too many asks.")
   }
 
-  half = max_guests / 2
+  heard = ask(clients[0], "who", "Here tonight").count("asks you to dance")
+  if heard != 10 or refused != max_guests - 12 {
+    panic("the guest whom everyone asked heard {heard} asks, and {refused} were refused")
+  }
+
   for lark in 0..half {
     robin = lark + half
     if lark > 0 {
