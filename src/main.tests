@@ -770,6 +770,30 @@ test "in ten seconds by the clock, a guest may make 5 remarks, and the hall 20" 
 
 const sound_march = "wheel right; wheel left; neighbors swing; twos lead"
 
+test "a sentence that begins with quit, sit, join or submit changes nothing" with scenarios {
+  with_server(() => {
+    seat_couple("Ann", "Dan")
+    enter_all(["Bob", "Cat"])
+    _ = send("Ann", "compose march Mine\nadd {sound_march}\nask Bob")
+    expect send("Bob", "yes Ann").contains("Ann and Bob will dance together next time.")
+    _ = catch_up("Ann")
+    before = send("Cat", "hall\ndances").cut_text("~ the band ~").1
+
+    expect send("Ann", "sit with me") == "Type sit by itself, or say WORDS to talk.\n"
+    expect send("Ann", "Quit pushing, Bob!") == "Type quit by itself, or say WORDS to talk.\n"
+    expect send("Ann", "submit to the music") == "Type submit by itself, or say WORDS to talk.\n"
+    expect send("Cat", "join us, Dan!") == "Type join by itself, or say WORDS to talk.\n"
+    expect catch_up("Bob") == ""
+    after = send("Cat", "hall\ndances")
+    expect after.cut_text("~ the band ~").1 == before
+    expect after.contains("Promised: Ann and Bob\n") and not after.contains("Coming up")
+    expect send("Cat", "sit") == "You're sitting already.\n"
+
+    goodbye = write_bytes("Ann", "  QUIT  \n", 1s)
+    expect goodbye.bytes() == "Haste ye back!\n" and goodbye.is_closed()
+  })
+}
+
 test "a dance is refused until it's mended, and is then the next one called" with scenarios {
   with_server(() => {
     enter("Ann")
