@@ -33,6 +33,9 @@ pub data Session { name: Text, draft: Draft? = none }
 
 spec fn is_talk(line: Str) -> Bool { line.trim().cut(' ').0.lower_ascii() == "say" }
 
+// The line is this word, in any case, and there's no more to it than spaces at its ends.
+spec fn is_just(line: Str, word: Str) -> Bool { line.trim().lower_ascii() == word }
+
 pub fn Session.run(edit self, line: Str) -> Reply {
   // A guest only acts for themselves.
   claim before Hall.sit(_, _, name) { name == old @name }
@@ -45,6 +48,12 @@ pub fn Session.run(edit self, line: Str) -> Reply {
   claim before Hall.say(_, _, name, _, _) { name == old @name }
   claim Hall.exit never called
   claim @name == old @name
+
+  // A guest goes home just when they type `quit` by itself, and the same goes for these commands.
+  claim (result is :goodbye) == is_just(line, "quit")
+  claim before Hall.sit(_, _, _) { is_just(line, "sit") }
+  claim before Hall.join(_, _) { is_just(line, "join") }
+  claim before Hall.request(_, _, _) { is_just(line, "submit") }
 
   // Whatever follows `say`, it's no answer and no other command.
   claim if is_talk(line) {

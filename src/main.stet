@@ -28,6 +28,7 @@ claim never uses Hall.ask_anyone except [Session.run]
 claim never uses Hall.say_yes except [Session.run]
 claim never uses Hall.say_no except [Session.run]
 claim never uses Hall.say except [Session.run]
+claim never uses Hall.request except [Session.run]
 claim never uses Floor.arrive except [Hall.join, Hall.ask, Hall.ask_anyone, Hall.say_yes]
 claim never uses Floor.add_promise except [Hall.ask, Hall.ask_anyone, Hall.say_yes]
 claim never uses Floor.depart except [Hall.sit]
