@@ -42,7 +42,8 @@ hangs up first, it's off.
 ## Talking
 Type `say Anyone for a reel?`, and every other guest is told "Ann says: Anyone for a reel?", whether
 they're dancing or not. You can say up to 200 printable characters at a time. Nothing is kept for
-those who come later.
+those who come later. In case you forget the `say`, `quit`, `sit`, `join` and `submit` do nothing if
+more words follow them.
 
 In any 10 seconds by the clock, whatever the tempo, you may make 5 remarks, and the whole hall 20.
 So a few guests can use up the hall's talk, and the rest are then told to try again in a moment.
@@ -153,6 +154,8 @@ on, are tested on samples.
   behind in reading.
 - A line that begins with the word `say` never answers a call, joins, sits, asks, says yes or no,
   submits, quits or changes your draft.
+- The commands `quit`, `sit`, `join` and `submit` are only carried out when that word is the whole
+  line, apart from its case and outer spaces. Such a `quit` is always taken as a goodbye.
 
 **Only tested:** which words are accepted, that they're the ones you typed, that Unicode's other
 controls are refused, that a name is only letters and digits, the replies, and that what's queued

@@ -73,6 +73,12 @@ pub fn Session.run(edit self, line: Str) -> Reply {
   word = first.lower_ascii()
   rest = (others else "").trim()
   if word.is_empty() { return :nothing }
+
+  // This is most likely talk without its `say`, and carrying it out could cost the guest dearly.
+  if others is not none and word is "quit" | "sit" | "join" | "submit" {
+    return :say("Type {word} by itself, or say WORDS to talk.")
+  }
+
   if word == "quit" { return :goodbye }
 
   :say(@carry_out(word, rest) catch problem {
