@@ -794,6 +794,35 @@ test "a sentence that begins with quit, sit, join or submit changes nothing" wit
   })
 }
 
+const too_long = "That line was too long.\n"
+
+test "a guest's overlong line gets one reply, and costs them nothing" with scenarios {
+  with_server(() => {
+    start_dancing()
+    _ = hear("Ann", "NOW")
+    expect send("Ann", "o").contains("score 3")
+    _ = send("Ann", "compose march Mine\nadd {sound_march}")
+
+    expect send("Ann", "say {"語".repeat(340)}")
+      == "Type say WORDS, with up to 200 printable characters.\n"
+    expect send("Ann", "say {"語".repeat(341)}") == too_long
+    expect send("Ann", "{" ".repeat(100_000)}quit") == too_long
+    expect write_bytes("Ann", "x".repeat(2000), 1s).bytes() == too_long
+    expect hear("Ann", ">>") == ">> circle right 4  [o]\n"
+    expect send("Ann", "\ndraft").starts_with("\"Mine\", a 16-bar march by Ann\n  1. bars 1-4")
+    expect send("Ann", "scores").contains("Ann          3 points")
+    expect couples("Ann").has("Ann Bob ones")
+  })
+}
+
+test "an overlong line before a name ends the connection" with scenarios {
+  with_server(() => {
+    _ = hear("nameless", "your name?")
+    refusal = write_bytes("nameless", "x".repeat(2000) + each("", "\n"), 1s)
+    expect refusal.bytes() == too_long and refusal.is_closed()
+  })
+}
+
 test "a dance is refused until it's mended, and is then the next one called" with scenarios {
   with_server(() => {
     enter("Ann")
