@@ -928,3 +928,66 @@ test "no line stops the band or ends the connection" (lines: [(Word, Text)]) wit
     _ = hear("Ann", "==")
   })
 }
+
+type Filler = space | letter | kanji | not_utf8 | commands
+type Slack = Int where -3 <= it <= 3
+type Kilobytes = Int where 0 <= it <= 9
+
+// A line whose size is near a multiple of 1,024 bytes, and which is sent in two pieces.
+data Paste {
+  head: Word?,
+  filler: Filler,
+  ends_in_quit: Bool,
+  kilobytes: Kilobytes,
+  slack: Slack,
+  has_crlf: Bool,
+  held_back: u16,  // This much of it is in the second piece.
+}
+
+fn Paste.line(self) -> List<u8> {
+  head = if @head is some(word) { "{word.name} " } else { "" }
+  tail = if @ends_in_quit { " quit" } else { "" }
+  unit: List<u8> = match @filler {
+    :space => [' ']
+    :letter => ['x']
+    :kanji => copy "語".bytes
+    :not_utf8 => [0xff]
+    :commands => copy "quit sit ".bytes
+  }
+
+  room = max(1024 * @kilobytes + @slack - head.size - tail.size, 0)
+  concat([head, List.filled_by(room, at => unit[at % unit.size]), tail])
+}
+
+type Pastes = List<Paste> where it.size <= 5
+
+test "only quit by itself sends a guest home, however a line is sized or split" (pastes: Pastes)
+    with scenarios {
+  with_server(() => {
+    enter_all(["Ann", "Bob"])
+    for paste in pastes {
+      line = paste.line()
+      bytes = concat([line, if paste.has_crlf { "\r\n" } else { "\n" }])
+      cut = max(bytes.size - 1 - paste.held_back, 0)
+      var heard = write_bytes("Ann", bytes[..cut], 100ms).bytes().utf8_lossy()
+
+      // Her news keeps coming in the middle of a line.
+      _ = send("Bob", "say Hi")
+      heard.add(hear("Ann", "Bob says: Hi\n"))
+
+      rest = write_bytes("Ann", concat([bytes[cut..], "who\n"]), 1s)
+      heard.add(rest.bytes().utf8_lossy())
+      if line.size <= 1024 and line.trim() == "quit".bytes {
+        expect rest.is_closed() and heard.ends_with("Haste ye back!\n")
+        return
+      }
+
+      expect not rest.is_closed() and heard.ends_with("Here tonight: Ann, Bob\n")
+      if line.size > 1024 {
+        expect heard.replace("Bob says: Hi\n", "") == "{too_long}Here tonight: Ann, Bob\n"
+      } else {
+        expect not heard.contains(too_long)
+      }
+    }
+  })
+}
