@@ -26,11 +26,15 @@ None.
 14. What I say is never taken for an answer to a call, or for any other command.
 15. If I read 2,000 bytes a second, nothing that other guests type can get me disconnected, however
     often they come and go.
+16. Once I have a name, the only line of mine that sends me home is `quit` by itself.
 
 ## Other rules
-- The hall holds 500 guests, and a line is at most 1,024 bytes. A longer one ends the connection,
-  as does a minute's silence before giving a name, or falling 16 KB or a minute behind in reading.
-  Talk, and up to 40 KB of asks from other guests, don't count toward the 16 KB.
+- The hall holds 500 guests. A minute's silence before giving a name ends the connection, as does
+  falling 16 KB or a minute behind in reading. Talk, and up to 40 KB of asks from other guests,
+  don't count toward the 16 KB.
+- A line is at most 1,024 bytes, apart from its ending. A longer one gets "That line was too long."
+  once, without waiting for its end, and none of it is carried out. Before a name, it also ends the
+  connection.
 - Once the hall is three quarters full, an Internet address that has half of its places gets no
   more. When it's full, a newcomer may displace a client that has yet to send a line.
 - A name is 1 to 12 ASCII letters or digits, in any case. It's free again when its guest goes, and

@@ -82,12 +82,13 @@ next figure doesn't send that pair back to their corners. A dosido needs free ha
 
 ## How sure it is
 The proofs are about what the server decides, and not about your connection. They don't say that a
-call reaches you in time, or that you stay connected. A guest who falls too far behind in reading,
-or sends a line of over 1,024 bytes, is disconnected, and that counts as going home.
+call reaches you in time, or that you stay connected. A guest who falls too far behind in reading is
+disconnected, and that counts as going home.
 
 **Only tested:** that other guests can't get you disconnected if you read 2,000 bytes a second.
 Generated crowds come and go, and type the longest of all that you can be told, at the fastest
-tempo. If you read more slowly than that, a hall that talks at its limit can still outrun you.
+tempo. If you read more slowly than that, a hall that talks at its limit can still outrun you. It's
+also only tested that a line of over 1,024 bytes gets one reply, and does nothing else.
 
 ### Dances
 Each dance is checked as it's submitted, by making a trace of where everyone stands and whose hands

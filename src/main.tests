@@ -49,16 +49,12 @@ test "of the guests who ask for one name at once, just one gets it" with scenari
   })
 }
 
-test "a typo is forgiven, but quit or an endless line ends the connection" with scenarios {
+test "a typo is forgiven, but quit ends the connection" with scenarios {
   with_server(() => {
     enter("Ann")
     expect send("Ann", "jion").starts_with("I didn't catch that.")
     goodbye = write_bytes("Ann", "quit\n", 1s)
     expect goodbye.bytes() == "Haste ye back!\n" and goodbye.is_closed()
-
-    enter("Bob")
-    refusal = write_bytes("Bob", "x".repeat(2000), 1s)
-    expect refusal.bytes() == "That line was too long.\n" and refusal.is_closed()
   })
 }
 

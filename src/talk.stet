@@ -9,6 +9,7 @@ import ./hall { Hall, Outbox, Shared, change_hall, exit_hall, news_for }
 const max_guests = 500
 const max_line_size = 1024
 const batch_size = 16 << 10
+const too_long_notice = "That line was too long."
 
 pub const options: listener.Options = listener.Options {
   max_connections: max_guests,
@@ -30,11 +31,14 @@ pub fn handle_connection(edit connection: listener.Connection) {
   connection.send("Come away in, {visit.name}.\n{command.help}\n")
   connection.idle_timeout = forever  // A guest may only listen. TCP keepalive drops a dead one.
 
-  var session = Session { name: visit.name }
+  var session = Session { name: visit.name }, reader = LineReader {}
   loop {
     connection.mark_idle()
-    line = connection.read_line_or(max_line_size, news_for(visit.name), () => has_news(visit.name))
-    reply: Reply = if line is some(bytes) { session.run(bytes.utf8_lossy()) } else { :nothing }
+    reply: Reply = match reader.next(edit connection, visit.name) {
+      :line(bytes) => session.run(bytes.utf8_lossy())
+      :too_long => :say(too_long_notice)
+      :nothing => :nothing
+    }
 
     // Whatever is in the outbox happened before the command ended, so it goes before the reply.
     if has_news(visit.name) {
@@ -49,6 +53,25 @@ pub fn handle_connection(edit connection: listener.Connection) {
       :goodbye => return connection.send("Haste ye back!\n")
     }
   }
+}
+
+type Input = line(List<u8>) | too_long | nothing
+type LineReader { is_in_long_line: Bool = false }
+
+// Waits for a guest's next line, or for news. An overlong line is reported once, and dropped a
+// piece at a time, since `skip_line` would hold up their news until it ended.
+fn LineReader.next(edit self, edit connection: listener.Connection, name: Str) -> Input {
+  line = connection.read_line_or(
+    max_line_size,
+    news_for(name),
+    () => has_news(name),
+  ) catch :too_long {
+    connection.skip(max_line_size)
+    return if replace(edit @is_in_long_line, true) { :nothing } else { :too_long }
+  }
+
+  bytes = line else return :nothing
+  if replace(edit @is_in_long_line, false) { :nothing } else { :line(bytes) }
 }
 
 fn has_news(name: Str) -> Bool { shared_state.read(Shared, hall => hall.has_news(name)) }
@@ -83,7 +106,7 @@ pub fn send_goodbye(socket: net.Conn, reason: listener.EndReason) {
   match reason {
     :full => _ = Net.write(socket, "The hall is full. Try again later.\n")
     :draining => _ = Net.write(socket, "The hall is closing. Haste ye back!\n")
-    :too_long => _ = Net.write(socket, "That line was too long.\n")
+    :too_long => _ = Net.write(socket, "{too_long_notice}\n")
     :idle | :stopped(_) | :closed | :aborted => {}
   }
 }
