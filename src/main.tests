@@ -896,6 +896,51 @@ test "twenty new dances push the oldest of them out of the book, and no house da
   })
 }
 
+// Returns the titles in the rows of `dances` that have this label.
+fn titles(viewer: Str, label: Str) -> List<Text> {
+  rows = send(viewer, "dances").lines().filter(row => row.starts_with(label))
+  rows.map(row => copy (row.split('"').get(1) else panic("a row has no title")))
+}
+
+// G1 to G17 fill the book with D1 to D17. Then G17 submits other figures, and this returns as they
+// begin.
+fn submit_to_a_full_book(title: Str) {
+  for number in 1..=17 {
+    figures = "circle left; circle right; partners swing; ones cast"
+    lines = "G{number}\ncompose march D{number}\nadd {figures}\nsubmit"
+    expect send("G{number}", lines).contains("Accepted!")
+  }
+
+  for number in 1..=17 { _ = hear("G17", "== \"D{number}\"") }
+  _ = hear("G17", "== \"The Puffins' Reel\"")
+  expect titles("G17", "Later").size == 20
+
+  figures = "circle right; circle left; partners swing; ones cast"
+  expect send("G17", "compose march {title}\nadd {figures}\nsubmit").contains("Accepted!")
+  _ = hear("G17", "== \"{title}\"")
+  expect titles("G17", "Playing") == [title]
+}
+
+test "a revision takes its older version's place in a full book, and no other's" with scenarios {
+  with_fastest_band(() => {
+    submit_to_a_full_book("D17")
+    during = titles("G17", "Later")
+    expect during.size == 20 and during.has("D1") and not during.has("D17")
+
+    _ = hear("G17", "== \"The Last Ferry\"")
+    after = titles("G17", "Later")
+    expect after.size == 20 and after.has("D1") and after.count(title => title == "D17") == 1
+  })
+}
+
+test "one dance too many for a full book pushes out the oldest as it begins" with scenarios {
+  with_fastest_band(() => {
+    submit_to_a_full_book("D18")
+    later = titles("G17", "Later")
+    expect later.size == 20 and not later.has("D1") and later.has("D17")
+  })
+}
+
 type Word =
   | add
   | change
