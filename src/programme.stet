@@ -56,6 +56,47 @@ pub type Programme {
   // No other dance is the band's, so a full book always has a guest's dance to drop.
   claim count_by_the_band(@book) + Int(is_by_the_band(@playing)) <= HouseDance.all.size
   claim every dance in @requests { not is_by_the_band(dance) }
+  // The band knows one version of each dance, so no place in the book is wasted.
+  claim not has_version_of(@book, @playing)
+  claim has_no_repeats(@book)
+  // A dance only leaves the band when its revision begins, or when there's no room for it.
+  claim every method {
+    keeps_or_may_drop(old self, self, old @playing)
+      and every dance in old @book { keeps_or_may_drop(old self, self, dance) }
+      and every dance in old @requests { has_dance(self, dance) }
+  }
+
+spec fn is_version_of(a: Dance, b: Dance) -> Bool {
+  a.card.title == b.card.title and a.card.composer == b.card.composer
+}
+
+spec fn has_version_of(book: [Frozen<Dance>], dance: Dance) -> Bool {
+  any other in book { is_version_of(other, dance) }
+}
+
+spec fn has_no_repeats(book: [Frozen<Dance>]) -> Bool {
+  every a in 0..book.size {
+    every b in 0..a { not is_version_of(book[a], book[b]) }
+  }
+}
+
+spec fn has_card(dances: [Frozen<Dance>], dance: Dance) -> Bool {
+  any other in dances { other.card == dance.card }
+}
+
+spec fn has_dance(programme: Programme, dance: Dance) -> Bool {
+  programme.playing.card == dance.card
+    or has_card(programme.book, dance)
+    or has_card(programme.requests, dance)
+}
+
+spec fn keeps_or_may_drop(before: Programme, after: Programme, dance: Dance) -> Bool {
+  if has_dance(after, dance) { return true }
+  begun = before.requests.first() else return false
+  is_revision = is_version_of(before.playing, begun) or has_version_of(before.book, begun)
+  after.playing.card == begun.card
+    and if is_revision { is_version_of(dance, begun) } else { after.book.size == 20 }
+}
 
 spec fn is_house_dance(dance: Dance, house: HouseDance) -> Bool {
   dance.card.title == house.title and dance.card.composer == house_composer

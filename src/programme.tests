@@ -71,7 +71,7 @@ test "the book has the house dances, and the guests' that were played last" (rou
       }
 
       playing = programme.playing.card
-      if not programme.is_new { played.retain(composer => composer != playing.composer) }
+      played.retain(composer => composer != playing.composer)
       played = copy played.last_items(if house.has(playing) { 17 } else { 16 })
 
       book = programme.book.map(each => each.card)
