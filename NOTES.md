@@ -27,6 +27,7 @@ None.
 15. If I read 2,000 bytes a second, nothing that other guests type can get me disconnected, however
     often they come and go.
 16. Once I have a name, the only line of mine that sends me home is `quit` by itself.
+17. A dance only leaves the band when its revision begins, or when there's no room for it.
 
 ## Other rules
 - The hall holds 500 guests. A minute's silence before giving a name ends the connection, as does
@@ -60,7 +61,8 @@ None.
 - Guests who are sitting or standing out hear no calls.
 - Each dance is played twice running, but one from the band's book gives way to a new one after once.
 - A composer may have one dance waiting, and the band 20. A dance then joins the book, which holds
-  20 at most, with one for each title and composer. When it has too many, the guest's dance that was
+  20 at most. A revision has the same title and composer, and its older version leaves the book as
+  it begins. If the book has too many as any other new dance begins, the guest's dance that was
   played longest ago goes.
 - There's no limit on submissions for each address.
 - Dancers who keep a hold from corner to corner stay in the middle on that figure's last beat, each

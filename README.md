@@ -179,7 +179,9 @@ the calls, which lines count as answers, and that the hall is given the right ti
 ### The band
 **Proved:** working out a beat always ends, and never panics, whatever guests have done, short of
 running out of memory or seating 2^63 couples. Each house dance, known by its title and composer, is
-always either playing or in the book, and the book never holds more than 20 dances.
+always either playing or in the book, and the book never holds more than 20 dances. What's playing
+and the book have one version of each dance between them. A dance only leaves the band as its
+revision begins, or as a dance that's no revision begins and the book is left full.
 
 **Only tested:** the order of dances, which guest's dance a full book drops, that a house dance
 keeps its figures, the charts, and that the band keeps playing with 500 guests, odd input or a

@@ -141,12 +141,16 @@ pub fn Programme.move_on(edit self) {
     return
   }
 
-  drop_older_version(edit @book, @playing.card)
   @book.push(@playing)
   @is_repeat = false
   @is_new = not @requests.is_empty()
-  @playing = if @is_new { @requests.remove(0) } else { @book.remove(0) }
-  if @book.size > max_book_size { drop_oldest_guest_dance(edit @book) }
+  if @is_new {
+    @playing = @requests.remove(0)
+    drop_older_version(edit @book, @playing.card)
+    if @book.size > max_book_size { drop_oldest_guest_dance(edit @book) }
+  } else {
+    @playing = @book.remove(0)
+  }
 }
 
 // A revised dance takes the place of its older version.
