@@ -162,6 +162,8 @@ fn drop_older_version(edit book: List<Frozen<Dance>>, card: Draft) {
 
 // The book is in the order that its dances were last played.
 fn drop_oldest_guest_dance(edit book: List<Frozen<Dance>>) {
+  proved require count_by_the_band(book) < book.size
+  claim never panics
   claim every house: HouseDance { is_in(book, house) == is_in(old book, house) }
 
   oldest = book.find_where(dance => not is_by_the_band(dance))
