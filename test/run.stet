@@ -2,25 +2,10 @@
 // of behavior, races and failures are in src/main.tests.
 import exec
 import net
-import settings
 import unix
+import ./driving { ask, hear }
 
 const max_guests = 500
-
-// Reads until this text has arrived, and returns all that was read.
-fn hear(client: net.Conn, text: Str) -> Text {
-  var heard = ""
-  while not heard.contains(text) {
-    heard.add((client.next() else panic("the server hung up before it said {text}")).utf8_lossy())
-  }
-
-  heard
-}
-
-fn ask(client: net.Conn, lines: Str, until: Str) -> Text {
-  client.add("{lines}\n".bytes)
-  hear(client, until)
-}
 
 // The whole hall asks one guest, who hears ten of them. Then everyone leaves their partner for
 // another.
@@ -72,13 +57,8 @@ fn check_talk(clients: [net.Conn]) {
 }
 
 fn main() {
-  program = Env.get("PROGRAM") else panic("PROGRAM isn't set")
-  port = settings.port("PORT") else panic("PORT isn't set")
-  command = exec.any_program(program, ["--listen", "127.0.0.1:{port}", "--tempo", "300"])
-  :started(server) = exec.start(command, exec.Start { output: :pipe, error: :inherit })
-    else panic("the server didn't start")
-  if Exec.stream(server, :output)?.next() is none { panic("the server didn't start") }
-
+  port = driving.port()
+  server = driving.start_server()
   var clients = List<net.Conn>()
   for number in 0..max_guests {
     client = net.connect("127.0.0.1", port)
