@@ -42,8 +42,8 @@ hangs up first, it's off.
 ## Talking
 Type `say Anyone for a reel?`, and every other guest is told "Ann says: Anyone for a reel?", whether
 they're dancing or not. You can say up to 200 printable characters at a time. Nothing is kept for
-those who come later. In case you forget the `say`, `quit`, `sit`, `join` and `submit` do nothing if
-more words follow them.
+those who come later. A sentence that begins with `quit`, `sit`, `join` or `submit` does nothing, in
+case you've only forgotten the `say`.
 
 In any 10 seconds by the clock, whatever the tempo, you may make 5 remarks, and the whole hall 20.
 So a few guests can use up the hall's talk, and the rest are then told to try again in a moment.
@@ -87,8 +87,9 @@ disconnected, and that counts as going home.
 
 **Only tested:** that other guests can't get you disconnected if you read 2,000 bytes a second.
 Generated crowds come and go, and type the longest of all that you can be told, at the fastest
-tempo. If you read more slowly than that, a hall that talks at its limit can still outrun you. It's
-also only tested that a line of over 1,024 bytes gets one reply, and does nothing else.
+tempo. That comes to about 1,850 bytes a second, so a slower reader can still be outrun. It's also
+only tested that, once you have a name, a line of over 1,024 bytes gets one reply and does nothing
+else.
 
 ### Dances
 Each dance is checked as it's submitted, by making a trace of where everyone stands and whose hands
@@ -140,28 +141,30 @@ newcomer, and that the lines shrink again.
   they dance at once, as partners in their roles, and it's over.
 - No ask or answer changes the lines, and one that the hall refuses changes nothing.
 
-**Only tested,** against a plain model: which asks and answers are refused, which open ask is taken,
-when an ask is replaced, withdrawn, turned down or lapses, that those who had a place come in at the
-foot, what everyone is told, and the rows in `hall`. Reading what a guest types, and that runs carry
-on, are tested on samples.
+**Only tested,** against a plain model: which asks and answers are refused, including the limit on
+asks, which open ask is taken, when an ask is replaced, withdrawn, turned down or lapses, that those
+who had a place come in at the foot, what everyone is told, and the rows in `hall`. Reading what a
+guest types, and that runs carry on, are tested on samples.
 
 ### Talk
 **Proved:**
-- You only talk in your own name. Each other guest has one line queued for them: your name, "says:"
-  and your words. The words hold no line feed, carriage return, escape or other ASCII control.
+- You only talk in your own name. Unless a limit refuses your remark, each other guest has one line
+  queued for them: your name, "says:" and your words. The words hold no line feed, carriage return,
+  escape or other ASCII control.
 - Only two kinds of guest miss that line: one who is being disconnected, and one who is 1,000 lines
   of talk behind, who gets a notice that they've missed some.
-- Talk changes nothing else in the hall, and doesn't count toward the 16 KB that a guest may fall
-  behind in reading.
+- Talk changes nothing else in the hall but your count of remarks and the hall's, and doesn't count
+  toward the 16 KB that a guest may fall behind in reading. A refused remark changes nothing at all.
 - A line that begins with the word `say` never answers a call, joins, sits, asks, says yes or no,
   submits, quits or changes your draft.
 - The commands `quit`, `sit`, `join` and `submit` are only carried out when that word is the whole
   line, apart from its case and outer spaces. Such a `quit` is always taken as a goodbye.
 
-**Only tested:** which words are accepted, that they're the ones you typed, that Unicode's other
-controls are refused, that a name is only letters and digits, the replies, and that what's queued
-for a guest is sent whole and in order. Nothing stops a long line from wrapping on a guest's screen,
-where its second row could look like a call or like another guest's talk.
+**Only tested:** the two limits, against a plain model, which words are accepted, that they're the
+ones you typed, that Unicode's other controls are refused, that a name is only letters and digits,
+the replies, and that what's queued for a guest is sent whole and in order. Nothing stops a long
+line from wrapping on a guest's screen, where its second row could look like a call or like another
+guest's talk.
 
 ### Calls
 **Proved:**
