@@ -8,7 +8,7 @@ fn visit(name: Str, lines: Str) -> Text {
 }
 
 fn main() {
-  _server = driving.start_server()
+  server = driving.start_server()
   bob = net.connect("127.0.0.1", driving.port())
   _ = ask(bob, "Bob\njoin", "You're L1")
 
@@ -29,4 +29,5 @@ fn main() {
   if heard.count("Eve says") != 5 { panic("Bob didn't hear just 5 remarks") }
   if heard.count("That line was too long.") != 1 { panic("Bob's line wasn't refused just once") }
   if not heard.contains("<- you") { panic("Bob lost his place") }
+  _ = take server  // This kills it.
 }
