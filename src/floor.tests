@@ -15,16 +15,21 @@ fn Floor.finish_tune(edit self) {
   while not @is_on_last_beat() { @next_beat() }
 }
 
+fn Floor.change_lines(edit self) {
+  @finish_tune()
+  @start_again(@dance)
+}
+
+fn Floor.has_couple(self, lark: Str?, robin: Str?) -> Bool {
+  @lines.couples.any(couple => couple.player(:lark) == lark and couple.player(:robin) == robin)
+}
+
 const names: List<Text> = ["A", "B", "C", "D", "E", "F", "G", "H", "I", "J", "K", "L", "M", "N"]
 
 fn full_floor() -> Floor {
   var floor = Floor(Programme().playing)
   for name in names { _ = floor.arrive(name) }
-  for _ in 0..20 {
-    floor.finish_tune()
-    floor.start_again(floor.dance)
-  }
-
+  for _ in 0..20 { floor.change_lines() }
   floor
 }
 
@@ -75,15 +80,6 @@ test "arrivals and departures never move anyone else" (events: List<Event>) {
         == if gone.has(name) { none } else { undisturbed.position_of(name) }
     }
   }
-}
-
-fn Floor.change_lines(edit self) {
-  @finish_tune()
-  @start_again(@dance)
-}
-
-fn Floor.has_couple(self, lark: Str?, robin: Str?) -> Bool {
-  @lines.couples.any(couple => couple.player(:lark) == lark and couple.player(:robin) == robin)
 }
 
 test "a promised pair come in together, wherever they are on the waiting list" {

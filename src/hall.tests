@@ -100,7 +100,7 @@ fn Listener.hear(edit self, line: Str) -> Step? {
   if line == "   NOW" { @next_step.take() } else { none }
 }
 
-type Player = ann | bob | cam | dod | eve
+type Player = ann | bob | cat | dan | eve
 type Beats = Int where 1 <= it <= 80
 type Event = beats(Beats) | join(Player) | sit(Player) | hang_up(Player)
 type Evening = List<Event> where it.size <= 24
@@ -216,8 +216,8 @@ test "on no beat of a tune does an arrival or a departure move the dance on" {
   _ = hall.join("Bob")
   hall.play(40 + each(0..40))
   before = (hall.floor.beat, view.set(hall.floor, "Bob").lines()[..9].join("\n"))
-  expect hall.enter("Cam")
-  _ = hall.join("Cam")
+  expect hall.enter("Cat")
+  _ = hall.join("Cat")
   hall.exit(edit tx, "Ann")
   expect (hall.floor.beat, view.set(hall.floor, "Bob").lines()[..9].join("\n")) == before
   expect hall.floor.part_of("Bob") == :dancing(0, :robin_one)

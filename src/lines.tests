@@ -109,7 +109,7 @@ fn Lines.meetings(self) -> Set<(Text, Text)> {
   meetings
 }
 
-type Regular = ann | bob | cam | dod | eve | fin
+type Regular = ann | bob | cat | dan | eve | fay
 type Choice = join(Regular) | sit(Regular) | rejoin(Regular)
 
 test "no two players are neighbors twice running, whoever sits and rejoins" (

@@ -1,31 +1,9 @@
-// These tests run the real main on a simulated network and clock, so a wait takes no time and a
-// race can be repeated.
 import tasks
-import server/scenarios { checkpoint, close, send_sigterm, wait, write_bytes, write_bytes_until }
-
-fn with_server(scenario: fn()) {
-  scenarios.run(main, settings: ["--listen", "127.0.0.1:8090"], scenario)
+import server/scenarios { checkpoint, close, send_sigterm, wait, write_bytes }
+import ./scenes/helpers {
+  catch_up, change_lines, couples, draft_march, enter, enter_all, hear, seat_couple, send,
+  sound_march, with_fastest_band, with_server,
 }
-
-fn with_fastest_band(scenario: fn()) {
-  scenarios.run(main, settings: ["--listen", "127.0.0.1:8090", "--tempo", "400"], scenario)
-}
-
-// Sends a line on the named connection, which stays open, and returns what arrives next.
-fn send(connection: Str, line: Str) -> Text {
-  write_bytes(connection, "{line}\n", 1s).bytes().utf8_lossy()
-}
-
-// Listens until this text arrives, which has to be within two minutes. Returns all that was heard.
-fn hear(connection: Str, text: Str) -> Text {
-  reply = write_bytes_until(connection, "", 2m, so_far => so_far.contains(text))
-  heard = reply.bytes().utf8_lossy()
-  expect heard.contains(text)
-  heard
-}
-
-// Connects a guest. The connection has the guest's name.
-fn enter(name: Str) { expect send(name, name).contains("Come away in, {name}.") }
 
 test "a name has to be well formed and free, and is free again when its guest goes" with scenarios {
   with_server(() => {
@@ -94,19 +72,15 @@ test "newcomers come in at an end when the tune starts again" with scenarios {
       You're R1, robin of the ones. Dance for: partners, neighbors, ones, robins, seconds.
 
       """)
+    expect hear("Ann", "You're").contains("You're L1, lark of the ones.")
     expect send("Bob", "hall").lines()[3] == `           Ann \/ Bob           ones  <- you`
   })
 }
 
 test "a stand-in takes over in mid-figure from a player who hangs up" with scenarios {
   with_server(() => {
-    for name in ["Ann", "Bob"] {
-      enter(name)
-      _ = send(name, "join")
-    }
-
-    _ = hear("Bob", "You're")
-    wait(5700ms)
+    seat_couple("Ann", "Bob")
+    wait(5600ms)
     before = send("Bob", "floor")
     expect before.contains("+ bar 1 ")
       and before.ends_with("L1 Ann   R1 Bob   L2 (Isla)   R2 (Fergus)\n")
@@ -120,20 +94,20 @@ test "a stand-in takes over in mid-figure from a player who hangs up" with scena
 
 test "every beat lasts its full length, the last one too, whoever comes and goes" with scenarios {
   with_server(() => {
-    start_dancing()
-    enter("Cam")
-    _ = hear("Cam", "==")
+    seat_couple("Ann", "Bob")
+    enter("Cat")
+    _ = hear("Cat", "==")
     began = checkpoint().at
     length = (8 + 64) * 600  // The intro and a reel, in ms
     while checkpoint().at - began < length - 300 {
-      enter("Dod")
-      _ = send("Dod", "join\nsit\njoin")
-      close("Dod")
+      enter("Dan")
+      _ = send("Dan", "join\nsit\njoin")
+      close("Dan")
       wait(150ms)
     }
 
     close("Ann")
-    _ = hear("Cam", "==")
+    _ = hear("Cat", "==")
 
     // Even in an empty hall, a scene hears a line up to 1 ms after it's sent.
     expect (checkpoint().at - began - length).abs() <= 1
@@ -142,15 +116,16 @@ test "every beat lasts its full length, the last one too, whoever comes and goes
 
 test "players who join and leave at once each end up with one place or none" with scenarios {
   with_server(() => {
-    names = ["Ann", "Bob", "Cam", "Dod", "Eve"]
-    for name in names { enter(name) }
+    names = ["Ann", "Bob", "Cat", "Dan", "Eve"]
+    enter_all(names)
     simulate(only: [], () => {
       _ = tasks.map(names, name => send(name, if name < "D" { "join\njoin" } else { "join\nsit" }))
     })
 
     _ = hear("Ann", "You're")
     chart = send("Ann", "hall")
-    expect names.map(name => chart.count(name)) == [1, 1, 1, 0, 0]
+    words = chart.split_in(ascii_set(" ,\n")).list()  // Cat is also the start of (Catriona).
+    expect names.map(name => words.count(word => word == name)) == [1, 1, 1, 0, 0]
   })
 }
 
@@ -170,20 +145,9 @@ test "the card and the list of dances show what the band is playing" with scenar
   })
 }
 
-// Brings a couple onto the floor as ones, and returns as "Come Away In" is announced.
-fn start_dancing() {
-  for name in ["Ann", "Bob"] {
-    enter(name)
-    _ = send(name, "join")
-  }
-
-  _ = hear("Bob", "You're R1")
-  _ = hear("Ann", "You're L1")
-}
-
 test "asking for a dancer's name and then hanging up doesn't disturb them" with scenarios {
   with_server(() => {
-    start_dancing()
+    seat_couple("Ann", "Bob")
     before = send("Bob", "hall\nwho")
     expect send("other", "Ann").contains("Ann is here already.")
     close("other")
@@ -194,7 +158,7 @@ test "asking for a dancer's name and then hanging up doesn't disturb them" with 
 
 test "answers are judged against the beat" with scenarios {
   with_server(() => {
-    start_dancing()
+    seat_couple("Ann", "Bob")
     expect send("Ann", "o") == "Wait for the next call.\n"
     expect hear("Ann", ">>") == ">> circle left 4 keep  [o]\n"
     expect send("Ann", "o") == "Wait for it!\n"
@@ -219,7 +183,7 @@ const every_command_but_quit: List<Text> = [
   "compose march Flings",
   "compose",
   "add {sound_march}",
-  "change 1 circle left",
+  "change 1 wheel right",
   "draft",
   "chart",
   "chart 1",
@@ -253,7 +217,7 @@ const every_command_but_quit: List<Text> = [
 
 test "no command changes a guest's points, whoever types it" with scenarios {
   with_server(() => {
-    start_dancing()
+    seat_couple("Ann", "Bob")
     _ = hear("Ann", "NOW")
     expect send("Ann", "o").contains("score 3")
     for line in every_command_but_quit {
@@ -263,13 +227,13 @@ test "no command changes a guest's points, whoever types it" with scenarios {
     }
 
     _ = send("Bob", "quit")
-    expect send("other", "Ann\nCam\nscores").contains("Ann          3 points")
+    expect send("other", "Ann\nCat\nscores").contains("Ann          3 points")
   })
 }
 
 test "a flood of answers scores once, and never on the beat" with scenarios {
   with_server(() => {
-    start_dancing()
+    seat_couple("Ann", "Bob")
     _ = hear("Ann", ">>")
     var replies = ""
     for _ in 0..30 { replies.add(send("Ann", "o\no\no")) }
@@ -279,8 +243,7 @@ test "a flood of answers scores once, and never on the beat" with scenarios {
 
 test "those who are waiting can practice, and those who are sitting hear no calls" with scenarios {
   with_server(() => {
-    enter("Ann")
-    enter("Bob")
+    enter_all(["Ann", "Bob"])
     _ = send("Ann", "join")
     _ = hear("Ann", "NOW")
     expect send("Bob", "o") == "There's no call for you to answer just now.\n"
@@ -297,8 +260,7 @@ test "those who are waiting can practice, and those who are sitting hear no call
 
 test "a guest who joins during a count is told the call, and can practice it" with scenarios {
   with_server(() => {
-    enter("Ann")
-    enter("Bob")
+    enter_all(["Ann", "Bob"])
     _ = send("Ann", "join")
     _ = hear("Ann", "   2")
     expect send("Bob", "join").ends_with(">> circle left 4 keep  [o]\n")
@@ -309,26 +271,12 @@ test "a guest who joins during a count is told the call, and can practice it" wi
 
 test "a guest who stops reading is dropped, and the band plays on" with scenarios {
   with_server(() => {
-    start_dancing()
+    seat_couple("Ann", "Bob")
     _ = write_bytes("Ann", "help\n".repeat(2000), 0s)
     wait(2m)
     expect send("Bob", "who").ends_with("Here tonight: Bob\n")
     _ = hear("Bob", "NOW")
   })
-}
-
-fn enter_all(names: [Str]) {
-  for name in names { enter(name) }
-}
-
-// Returns all that a guest has been told and has yet to hear.
-fn catch_up(name: Str) -> Text { send(name, "who").cut_text("Here tonight").0 }
-
-// Waits for the lines to change, without hearing anything on a guest's behalf.
-fn change_lines() {
-  enter("Onlooker")
-  _ = hear("Onlooker", "==")
-  close("Onlooker")
 }
 
 test "a guest who is turned down can't ask again until the lines change" with scenarios {
@@ -376,29 +324,6 @@ test "an ask ends when either guest goes home, and a new guest inherits none of 
     expect send("Bob", "no Ann").ends_with("Ann hasn't asked you.\n")
     expect send("Ann", "ask Bob") == "You've asked Bob to dance.\n"
   })
-}
-
-// Brings two guests into the lines as partners.
-fn seat_couple(lark: Str, robin: Str) {
-  for name in [lark, robin] {
-    enter(name)
-    _ = send(name, "join")
-  }
-
-  change_lines()
-}
-
-// Returns the couples that `hall` shows, from the head down, as in "Ann - ones". A stand-in is `-`.
-fn couples(viewer: Str) -> List<Text> {
-  chart = send(viewer, "hall")
-  rows = chart.cut_text("larks    robins").1 else panic("there's no chart of the hall")
-  var found = List<Text>()
-  for row in rows.lines() {
-    words = row.words().map(word => if word.starts_with("(") { "-" } else { word })
-    if words is [lark, `\/` | `/\` | "..", robin, note, ..] { found.push("{lark} {robin} {note}") }
-  }
-
-  found
 }
 
 test "a promised pair come in as a couple, and other newcomers pair up" with scenarios {
@@ -544,7 +469,7 @@ const too_many_asks = "Bob has had too many asks. Try again in a moment.\n"
 
 test "a dancer who is slow to read keeps their place through a flood of asks" with scenarios {
   with_server(() => {
-    start_dancing()
+    seat_couple("Ann", "Bob")
     var replies = List<Text>()
     for number in 0..10 { replies.push(ask_bob_and_go(number)) }
     replies.extend(tasks.map(List.filled_by(990, at => at + 10), max_tasks: 50, ask_bob_and_go))
@@ -592,7 +517,7 @@ test "too many asks is the last refusal, changes nothing, and never stops a yes"
 
 test "what a guest says is told once to everyone else, wherever they are" with scenarios {
   with_server(() => {
-    start_dancing()
+    seat_couple("Ann", "Bob")
     enter_all(["Cat", "Dan"])
     _ = send("Cat", "join")
     expect send("Ann", "say Anyone for a reel?") == "You say: Anyone for a reel?\n"
@@ -604,7 +529,7 @@ test "what a guest says is told once to everyone else, wherever they are" with s
 
 test "a guest who is standing out can talk, and hears" with scenarios {
   with_server(() => {
-    start_dancing()
+    seat_couple("Ann", "Bob")
     while not send("Ann", "hall").contains("standing out  <- you") { _ = hear("Ann", "==") }
     enter("Cat")
     expect send("Ann", "say Phew") == "You say: Phew\n"
@@ -652,7 +577,7 @@ test "words are 1 to 200 printable characters, or nobody else hears of them" wit
 
 test "saying a call's key doesn't answer it" with scenarios {
   with_server(() => {
-    start_dancing()
+    seat_couple("Ann", "Bob")
     _ = hear("Ann", "NOW")
     expect send("Ann", "o") == "On the beat! +3 (score 3, 1 in a row)\n"
     _ = hear("Ann", "NOW")
@@ -721,7 +646,7 @@ const too_noisy = "The hall is too noisy. Try again in a moment.\n"
 
 test "a dancer who is slow to read keeps their place through a flood of talk" with scenarios {
   with_server(() => {
-    start_dancing()
+    seat_couple("Ann", "Bob")
     enter("Eve")
     words = "a".repeat(200)
     var replies = ""
@@ -764,13 +689,12 @@ test "in ten seconds by the clock, a guest may make 5 remarks, and the hall 20" 
   })
 }
 
-const sound_march = "wheel right; wheel left; neighbors swing; twos lead"
-
 test "a sentence that begins with quit, sit, join or submit changes nothing" with scenarios {
   with_server(() => {
     seat_couple("Ann", "Dan")
     enter_all(["Bob", "Cat"])
-    _ = send("Ann", "compose march Mine\nadd {sound_march}\nask Bob")
+    draft_march("Ann", "Mine")
+    _ = send("Ann", "ask Bob")
     expect send("Bob", "yes Ann").contains("Ann and Bob will dance together next time.")
     _ = catch_up("Ann")
     before = send("Cat", "hall\ndances").cut_text("~ the band ~").1
@@ -794,10 +718,10 @@ const too_long = "That line was too long.\n"
 
 test "a guest's overlong line gets one reply, and costs them nothing" with scenarios {
   with_server(() => {
-    start_dancing()
+    seat_couple("Ann", "Bob")
     _ = hear("Ann", "NOW")
     expect send("Ann", "o").contains("score 3")
-    _ = send("Ann", "compose march Mine\nadd {sound_march}")
+    draft_march("Ann", "Mine")
 
     expect send("Ann", "say {"語".repeat(340)}")
       == "Type say WORDS, with up to 200 printable characters.\n"
@@ -821,8 +745,7 @@ test "an overlong line before a name ends the connection" with scenarios {
 
 test "a dance is refused until it's mended, and is then the next one called" with scenarios {
   with_server(() => {
-    enter("Ann")
-    enter("Bob")
+    enter_all(["Ann", "Bob"])
     expect send("Ann", "submit").starts_with("Start with compose")
     expect send("Ann", "compose march The Knot").contains("\"The Knot\", a 16-bar march by Ann")
     expect send("Ann", "add partners turn keep; neighbors turn").contains("tangle in bar 5")
@@ -860,11 +783,9 @@ test "a wheel that is kept into another is danced, and earns the bonus" with sce
 
 test "composers who submit at once each get their own turn" with scenarios {
   with_server(() => {
-    names = ["Ann", "Bob", "Cam"]
-    for name in names {
-      enter(name)
-      _ = send(name, "compose march Mine\nadd {sound_march}")
-    }
+    names = ["Ann", "Bob", "Cat"]
+    enter_all(names)
+    for name in names { draft_march(name, "Mine") }
 
     replies = simulate(only: [], () => tasks.map(names, name => send(name, "submit"))).join("")
     for turn in ["the next dance", "1 new dance to", "2 new dances to"] {
@@ -875,48 +796,53 @@ test "composers who submit at once each get their own turn" with scenarios {
   })
 }
 
-test "twenty new dances push the oldest of them out of the book, and no house dance"
-    with scenarios {
-  with_server(() => {
-    enter("Ann")
-    for number in 1..=20 {
-      lines = "G{number}\ncompose march Dance {number}\nadd {sound_march}\nsubmit\nquit"
-      expect send("G{number}", lines).contains("Accepted!")
-    }
-
-    for number in 1..=20 { _ = hear("Ann", "== \"Dance {number}\"") }
-    rows = send("Ann", "dances").lines()
-    expect rows[0].starts_with("Playing:   \"Dance 20\"")
-
-    var later: List<Text> = [
-      "The Puffins' Reel", "The Last Ferry", "Haar on the Water", "Come Away In",
-    ]
-    for number in 4..=19 { later.push("Dance {number}") }
-    expect rows[1..].map(row => copy row.trim_prefix("Later:     \"").cut('"').0) == later
-  })
+// A new guest comes in, and submits a march. Returns the reply to that.
+fn bring_march(name: Str, title: Str) -> Text {
+  enter(name)
+  draft_march(name, title)
+  send(name, "submit")
 }
 
 // Returns the titles in the rows of `dances` that have this label.
 fn titles(viewer: Str, label: Str) -> List<Text> {
   rows = send(viewer, "dances").lines().filter(row => row.starts_with(label))
-  rows.map(row => copy (row.split('"').get(1) else panic("a row has no title")))
+  lead_in = "{label}:".pad_end(11) + "\""
+  rows.map(row => copy row.trim_prefix(lead_in).cut('"').0)
+}
+
+test "twenty new dances push the oldest of them out of the book, and no house dance"
+    with scenarios {
+  with_server(() => {
+    enter("Ann")
+    for number in 1..=20 {
+      expect bring_march("G{number}", "Dance {number}").contains("Accepted!")
+      _ = send("G{number}", "quit")
+    }
+
+    for number in 1..=20 { _ = hear("Ann", "== \"Dance {number}\"") }
+    expect titles("Ann", "Playing") == ["Dance 20"] and titles("Ann", "Coming up").is_empty()
+
+    var later: List<Text> = [
+      "The Puffins' Reel", "The Last Ferry", "Haar on the Water", "Come Away In",
+    ]
+    for number in 4..=19 { later.push("Dance {number}") }
+    expect titles("Ann", "Later") == later
+  })
 }
 
 // G1 to G17 fill the book with D1 to D17. Then G17 submits other figures, and this returns as they
 // begin.
 fn submit_to_a_full_book(title: Str) {
   for number in 1..=17 {
-    figures = "circle left; circle right; partners swing; ones cast"
-    lines = "G{number}\ncompose march D{number}\nadd {figures}\nsubmit"
-    expect send("G{number}", lines).contains("Accepted!")
+    expect bring_march("G{number}", "D{number}").contains("Accepted!")
   }
 
   for number in 1..=17 { _ = hear("G17", "== \"D{number}\"") }
   _ = hear("G17", "== \"The Puffins' Reel\"")
   expect titles("G17", "Later").size == 20
 
-  figures = "circle right; circle left; partners swing; ones cast"
-  expect send("G17", "compose march {title}\nadd {figures}\nsubmit").contains("Accepted!")
+  draft_march("G17", title, "circle right; circle left; partners swing; ones cast")
+  expect send("G17", "submit").contains("Accepted!")
   _ = hear("G17", "== \"{title}\"")
   expect titles("G17", "Playing") == [title]
 }
@@ -962,7 +888,7 @@ type Word =
 test "no line stops the band or ends the connection" (lines: [(Word, Text)]) with scenarios {
   with_server(() => {
     enter("Ann")
-    _ = send("Ann", "compose march Mine\nadd {sound_march}")
+    draft_march("Ann", "Mine")
     typed = lines.first_items(20)
       .map(((word, rest)) => { "{word.name} {rest.replace("\n", " ").first_bytes(1000)}" })
     expect send("Ann", (typed + ["who"]).join("\n")).ends_with("Here tonight: Ann\n")
