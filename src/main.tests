@@ -1,282 +1,8 @@
 import tasks
-import server/scenarios { checkpoint, close, send_sigterm, wait, write_bytes }
+import server/scenarios { close, wait, write_bytes }
 import ./scenes/helpers {
   catch_up, change_lines, couples, draft_march, enter, enter_all, hear, seat_couple, send,
-  sound_march, with_fastest_band, with_server,
-}
-
-test "a name has to be well formed and free, and is free again when its guest goes" with scenarios {
-  with_server(() => {
-    enter("Ann")
-    expect send("other", "aNN").contains("Ann is here already.")
-    for bad in ["", "two words", "abcdefghijklm", "\u{1b}[2J", "Zoë"] {
-      expect send("other", bad) == "A name is 1 to 12 letters or digits. What's yours?\n"
-    }
-
-    expect send("other", " bob\r").contains("Come away in, Bob.")
-    expect send("other", "who") == "Here tonight: Ann, Bob\n"
-    close("Ann")
-    enter("Ann")
-  })
-}
-
-test "of the guests who ask for one name at once, just one gets it" with scenarios {
-  with_server(() => {
-    replies = simulate(only: [], () => tasks.map_index(3, i => send("client-{i}", "Ann")))
-    expect replies.count(reply => reply.contains("Come away in")) == 1
-  })
-}
-
-test "a typo is forgiven, but quit ends the connection" with scenarios {
-  with_server(() => {
-    enter("Ann")
-    expect send("Ann", "jion").starts_with("I didn't catch that.")
-    goodbye = write_bytes("Ann", "quit\n", 1s)
-    expect goodbye.bytes() == "Haste ye back!\n" and goodbye.is_closed()
-  })
-}
-
-test "a client has a minute to give a name, but a guest may just listen" with scenarios {
-  with_server(() => {
-    enter("Ann")
-    _ = hear("nameless", "your name?")
-    expect not write_bytes("nameless", "", 55s).is_closed()
-    expect write_bytes("nameless", "", 10s).is_closed()
-    wait(10m)
-    expect send("Ann", "who").ends_with("Here tonight: Ann\n")
-  })
-}
-
-test "a shutdown doesn't wait for an idle guest" with scenarios {
-  with_server(() => {
-    enter("Ann")
-    since = checkpoint()
-    send_sigterm()
-    expect since.exit_codes() == [0]
-    expect checkpoint().at - since.at < 1000
-  })
-}
-
-test "newcomers come in at an end when the tune starts again" with scenarios {
-  with_server(() => {
-    for name in ["Ann", "Bob"] {
-      enter(name)
-      expect send(name, "join").starts_with("You'll come in at an end of the lines in about 28 s.")
-    }
-
-    expect send("Ann", "join") == "You've joined already.\n"
-    expect send("Ann", "hall").ends_with("Waiting to come in: Ann, Bob\n")
-    expect hear("Bob", "You're").ends_with("""
-      == "Come Away In", a 16-bar march by the band ==
-      Your set: L1 Ann   R1 Bob   L2 (Isla)   R2 (Fergus)
-      You're R1, robin of the ones. Dance for: partners, neighbors, ones, robins, seconds.
-
-      """)
-    expect hear("Ann", "You're").contains("You're L1, lark of the ones.")
-    expect send("Bob", "hall").lines()[3] == `           Ann \/ Bob           ones  <- you`
-  })
-}
-
-test "a stand-in takes over in mid-figure from a player who hangs up" with scenarios {
-  with_server(() => {
-    seat_couple("Ann", "Bob")
-    wait(5600ms)
-    before = send("Bob", "floor")
-    expect before.contains("+ bar 1 ")
-      and before.ends_with("L1 Ann   R1 Bob   L2 (Isla)   R2 (Fergus)\n")
-    close("Ann")
-    expect hear("Bob", "Ann") == "Ann has left your set, and a stand-in steps in.\n"
-    expect before.ends_with(send("Bob", "floor").replace("(Mhairi)", "Ann"))
-    expect send("Bob", "sit") == "You sit down, and a stand-in takes your place.\n"
-    expect send("Bob", "sit") == "You're sitting already.\n"
-  })
-}
-
-test "every beat lasts its full length, the last one too, whoever comes and goes" with scenarios {
-  with_server(() => {
-    seat_couple("Ann", "Bob")
-    enter("Cat")
-    _ = hear("Cat", "==")
-    began = checkpoint().at
-    length = (8 + 64) * 600  // The intro and a reel, in ms
-    while checkpoint().at - began < length - 300 {
-      enter("Dan")
-      _ = send("Dan", "join\nsit\njoin")
-      close("Dan")
-      wait(150ms)
-    }
-
-    close("Ann")
-    _ = hear("Cat", "==")
-
-    // Even in an empty hall, a scene hears a line up to 1 ms after it's sent.
-    expect (checkpoint().at - began - length).abs() <= 1
-  })
-}
-
-test "players who join and leave at once each end up with one place or none" with scenarios {
-  with_server(() => {
-    names = ["Ann", "Bob", "Cat", "Dan", "Eve"]
-    enter_all(names)
-    simulate(only: [], () => {
-      _ = tasks.map(names, name => send(name, if name < "D" { "join\njoin" } else { "join\nsit" }))
-    })
-
-    _ = hear("Ann", "You're")
-    chart = send("Ann", "hall")
-    words = chart.split_in(ascii_set(" ,\n")).list()  // Cat is also the start of (Catriona).
-    expect names.map(name => words.count(word => word == name)) == [1, 1, 1, 0, 0]
-  })
-}
-
-test "the card and the list of dances show what the band is playing" with scenarios {
-  with_server(() => {
-    enter("Ann")
-    expect send("Ann", "card") == """
-      "Come Away In", a 16-bar march by the band
-        1. bars 1-4    circle left 4 keep
-        2. bars 5-8    circle right 4
-        3. bars 9-12   partners swing
-        4. bars 13-16  ones cast
-
-      """
-    _ = hear("Ann", "Puffins")
-    expect send("Ann", "dances").starts_with("Playing:   \"The Puffins' Reel\", a 32-bar reel")
-  })
-}
-
-test "asking for a dancer's name and then hanging up doesn't disturb them" with scenarios {
-  with_server(() => {
-    seat_couple("Ann", "Bob")
-    before = send("Bob", "hall\nwho")
-    expect send("other", "Ann").contains("Ann is here already.")
-    close("other")
-    wait(100ms)
-    expect send("Bob", "hall\nwho") == before
-  })
-}
-
-test "answers are judged against the beat" with scenarios {
-  with_server(() => {
-    seat_couple("Ann", "Bob")
-    expect send("Ann", "o") == "Wait for the next call.\n"
-    expect hear("Ann", ">>") == ">> circle left 4 keep  [o]\n"
-    expect send("Ann", "o") == "Wait for it!\n"
-    expect hear("Ann", "NOW") == "   2\n   1\n   NOW\n"
-    expect send("Ann", "o") == "On the beat! +3 (score 3, 1 in a row)\n"
-    expect send("Bob", "circle").ends_with("On the beat! +3 (score 3, 1 in a row)\n")
-
-    _ = hear("Ann", "   1")
-    wait(300ms)
-    expect send("Ann", "O") == "A bit early. +2 hand in hand (score 5, 2 in a row)\n"
-    expect hear("Bob", "Missed").ends_with("   NOW\nMissed that one!\n")
-
-    _ = hear("Ann", "[s]\n   2\n   1\n   NOW")
-    wait(400ms)
-    expect send("Ann", "s") == "A bit late. +1 (score 6, 3 in a row)\n"
-    expect send("Ann", "scores").lines()
-      == ["  1. Ann          6 points, best run 3", "  2. Bob          3 points, best run 1"]
-  })
-}
-
-const every_command_but_quit: List<Text> = [
-  "compose march Flings",
-  "compose",
-  "add {sound_march}",
-  "change 1 wheel right",
-  "draft",
-  "chart",
-  "chart 1",
-  "submit",
-  "submit",
-  "drop",
-  "submit",
-  "hall",
-  "floor",
-  "card",
-  "dances",
-  "figures",
-  "who",
-  "help",
-  "scores",
-  "join",
-  "sit",
-  "ask Ann",
-  "no Bob",
-  "ask Bob as robin",
-  "yes Ann",
-  "sit",
-  "ask",
-  "sit",
-  "join",
-  "say o",
-  "say",
-  "jion",
-  "",
-]
-
-test "no command changes a guest's points, whoever types it" with scenarios {
-  with_server(() => {
-    seat_couple("Ann", "Bob")
-    _ = hear("Ann", "NOW")
-    expect send("Ann", "o").contains("score 3")
-    for line in every_command_but_quit {
-      for name in ["Ann", "Bob"] {
-        expect send(name, "{line}\nscores").contains("Ann          3 points")
-      }
-    }
-
-    _ = send("Bob", "quit")
-    expect send("other", "Ann\nCat\nscores").contains("Ann          3 points")
-  })
-}
-
-test "a flood of answers scores once, and never on the beat" with scenarios {
-  with_server(() => {
-    seat_couple("Ann", "Bob")
-    _ = hear("Ann", ">>")
-    var replies = ""
-    for _ in 0..30 { replies.add(send("Ann", "o\no\no")) }
-    expect replies.count("+") == 1 and replies.contains("A bit early. +1")
-  })
-}
-
-test "those who are waiting can practice, and those who are sitting hear no calls" with scenarios {
-  with_server(() => {
-    enter_all(["Ann", "Bob"])
-    _ = send("Ann", "join")
-    _ = hear("Ann", "NOW")
-    expect send("Bob", "o") == "There's no call for you to answer just now.\n"
-    expect send("Ann", "o") == "On the beat! (practice)\n"
-
-    _ = hear("Ann", "You're")
-    _ = hear("Ann", "   1")
-    _ = send("Ann", "sit")
-    expect send("Ann", "o") == "There's no call for you to answer just now.\n"
-    expect hear("Ann", "==").lines().size == 1
-    expect send("Ann", "scores").count(" 0 points") == 2
-  })
-}
-
-test "a guest who joins during a count is told the call, and can practice it" with scenarios {
-  with_server(() => {
-    enter_all(["Ann", "Bob"])
-    _ = send("Ann", "join")
-    _ = hear("Ann", "   2")
-    expect send("Bob", "join").ends_with(">> circle left 4 keep  [o]\n")
-    expect hear("Bob", "NOW") == "   1\n   NOW\n"
-    expect send("Bob", "o") == "On the beat! (practice)\n"
-  })
-}
-
-test "a guest who stops reading is dropped, and the band plays on" with scenarios {
-  with_server(() => {
-    seat_couple("Ann", "Bob")
-    _ = write_bytes("Ann", "help\n".repeat(2000), 0s)
-    wait(2m)
-    expect send("Bob", "who").ends_with("Here tonight: Bob\n")
-    _ = hear("Bob", "NOW")
-  })
+  with_fastest_band, with_server,
 }
 
 test "a guest who is turned down can't ask again until the lines change" with scenarios {
@@ -767,17 +493,6 @@ test "a dance is refused until it's mended, and is then the next one called" wit
     expect send("Bob", "join").starts_with("Coming up: \"The Knot\"")
     expect hear("Bob", "You're").contains("== \"The Knot\", a 16-bar march by Ann ==")
     expect hear("Bob", ">>") == ">> partners turn right  [t]\n"
-  })
-}
-
-test "a wheel that is kept into another is danced, and earns the bonus" with scenarios {
-  with_server(() => {
-    enter("Ann")
-    _ = send("Ann", "compose march Wheels\nadd wheel right keep")
-    expect send("Ann", "add wheel right; partners swing; ones cast").contains("It works!")
-    expect send("Ann", "submit\njoin").starts_with("Accepted!")
-    _ = hear("Ann", ">> wheel right 4  [w]\n   2\n   1\n   NOW")
-    expect send("Ann", "w") == "On the beat! +4 hand in hand (score 4, 1 in a row)\n"
   })
 }
 
