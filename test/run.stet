@@ -1,5 +1,5 @@
 // Fills the built server with as many dancers as it takes, on real sockets and a real clock. Tests
-// of behavior, races and failures are in src/main.tests.
+// of behavior, races and failures are in src/scenes/.
 import exec
 import net
 import unix
