@@ -59,9 +59,9 @@ test "a refused ask leaves the one before it standing" with scenarios {
     _ = send("Ann", "ask Bob")
     expect send("Ann", "ask zed") == "Zed isn't here.\n"
     expect send("Ann", "ask Ann") == "You can't partner yourself.\n"
-    expect send("Ann", "ask Bob as piper").starts_with("Type ask NAME")
-    expect send("Ann", "yes").starts_with("Type yes NAME")
-    expect send("Ann", "no way Bob").starts_with("Type no NAME")
+    expect send("Ann", "ask Bob as piper") == "Type ask NAME, ask NAME as robin, or just ask.\n"
+    expect send("Ann", "yes") == "Type yes NAME, to dance with someone who has asked you.\n"
+    expect send("Ann", "no way Bob") == "Type no NAME, to turn down someone who has asked you.\n"
     expect send("Bob", "yes Ann").contains("Ann and Bob will dance together next time.\n")
   })
 }

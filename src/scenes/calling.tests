@@ -52,6 +52,20 @@ test "those who are waiting can practice, and those who are sitting hear no call
   })
 }
 
+test "a guest who is waiting has one try at a call, and can sit back down and watch"
+    with scenarios {
+  with_server(() => {
+    enter("Ann")
+    _ = send("Ann", "join")
+    _ = hear("Ann", "NOW")
+    expect send("Ann", "s") == "It was circle. (practice)\n"
+    expect send("Ann", "o") == "There's no call for you to answer just now.\n"
+    expect send("Ann", "sit") == "You sit back down.\n"
+    expect not send("Ann", "hall").contains("Waiting")
+    expect send("Ann", "floor").ends_with("L1 (Morag)   R1 (Hamish)   L2 (Isla)   R2 (Fergus)\n")
+  })
+}
+
 test "a guest who joins during a count is told the call, and can practice it" with scenarios {
   with_server(() => {
     enter_all(["Ann", "Bob"])

@@ -1,12 +1,14 @@
 // Writing and submitting dances, and then the band's book.
 import tasks
 import server/scenarios
-import ./helpers { draft_march, enter, enter_all, hear, send, with_fastest_band, with_server }
+import ./helpers {
+  draft_march, enter, enter_all, hear, send, sound_march, with_fastest_band, with_server,
+}
 
 test "a dance is refused until it's mended, and is then the next one called" with scenarios {
   with_server(() => {
     enter_all(["Ann", "Bob"])
-    expect send("Ann", "submit").starts_with("Start with compose")
+    expect send("Ann", "submit") == "Start with compose TUNE TITLE, as in: compose reel Flings\n"
     expect send("Ann", "compose march The Knot").contains("\"The Knot\", a 16-bar march by Ann")
     expect send("Ann", "add partners turn keep; neighbors turn").contains("tangle in bar 5")
     expect send("Ann", "chart").contains("TANGLE in 2") and send("Ann", "chart 2").contains("!")
@@ -27,6 +29,32 @@ test "a dance is refused until it's mended, and is then the next one called" wit
     expect send("Bob", "join").starts_with("Coming up: \"The Knot\"")
     expect hear("Bob", "You're").contains("== \"The Knot\", a 16-bar march by Ann ==")
     expect hear("Bob", ">>") == ">> partners turn right  [t]\n"
+  })
+}
+
+test "each of a composer's mistakes gets its own advice, and leaves the draft alone"
+    with scenarios {
+  with_server(() => {
+    enter("Ann")
+    expect send("Ann", "compose jig") == "It needs a title, of up to 40 printable characters.\n"
+    _ = send("Ann", "compose march X")
+    expect send("Ann", "drop") == "Your draft has no figures yet.\n"
+    expect send("Ann", "add") == "Which figure? Type figures for a list.\n"
+    expect send("Ann", "add jump") == "I don't know the figure \"jump\". Type figures for a list.\n"
+    expect send("Ann", "add ones set keep") == "A set takes no hands, so there are none to keep.\n"
+
+    _ = send("Ann", "add {sound_march}")
+    expect send("Ann", "add ones set") == "That would make 18 bars, and the tune has only 16.\n"
+    expect send("Ann", "drop 5") == "Give a figure's number, from 1 to 4.\n"
+    expect send("Ann", "compose polka Y")
+      == "Type compose TUNE TITLE. The tunes are march (16 bars), reel (32 bars), jig (32 bars), "
+        + "strathspey (32 bars).\n"
+    draft = send("Ann", "draft")
+    expect draft.starts_with("\"X\", a 16-bar march by Ann\n") and draft.count(". bars ") == 4
+
+    _ = send("Ann", "compose reel Y")
+    expect send("Ann", "draft")
+      .starts_with("\"Y\", a 32-bar reel by Ann\n0 of 32 bars, ending L1 R1 over L2 R2.\n")
   })
 }
 
@@ -57,6 +85,22 @@ fn titles(viewer: Str, label: Str) -> List<Text> {
   rows = send(viewer, "dances").lines().filter(row => row.starts_with(label))
   lead_in = "{label}:".pad_end(11) + "\""
   rows.map(row => copy row.trim_prefix(lead_in).cut('"').0)
+}
+
+test "a composer may have one dance waiting, and the band twenty" with scenarios {
+  with_server(() => {
+    for number in 1..20 {
+      expect bring_march("G{number}", "Mine").starts_with("Accepted!")
+    }
+
+    expect bring_march("G20", "Mine")
+      == "Accepted! The band has 19 new dances to play before yours.\n"
+    expect send("G20", "submit")
+      == "You have a dance coming up already. Try again once it has begun.\n"
+    expect bring_march("G21", "Mine")
+      == "The band has too many new dances to learn. Try again after the next one.\n"
+    expect send("G21", "draft").ends_with("It works! Type submit to have it danced.\n")
+  })
 }
 
 test "twenty new dances push the oldest of them out of the book, and no house dance"

@@ -50,7 +50,7 @@ test "a client has a minute to give a name, but a guest may just listen" with sc
 test "a typo is forgiven, but quit ends the connection" with scenarios {
   with_server(() => {
     enter("Ann")
-    expect send("Ann", "jion").starts_with("I didn't catch that.")
+    expect send("Ann", "jion") == "I didn't catch that. Try help.\n"
     goodbye = write_bytes("Ann", "quit\n", 1s)
     expect goodbye.bytes() == "Haste ye back!\n" and goodbye.is_closed()
   })
@@ -66,12 +66,13 @@ test "a guest who stops reading is dropped, and the band plays on" with scenario
   })
 }
 
-test "a shutdown doesn't wait for an idle guest" with scenarios {
+test "a shutdown says goodbye to an idle guest, and doesn't wait for them" with scenarios {
   with_server(() => {
     enter("Ann")
     since = checkpoint()
     send_sigterm()
     expect since.exit_codes() == [0]
     expect checkpoint().at - since.at < 1000
+    expect hear("Ann", "closing") == "The hall is closing. Haste ye back!\n"
   })
 }

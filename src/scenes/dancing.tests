@@ -1,7 +1,7 @@
 // Coming into the lines and leaving them, while the band plays.
 import tasks
 import server/scenarios { checkpoint, close, wait }
-import ./helpers { enter, enter_all, hear, seat_couple, send, with_server }
+import ./helpers { enter, enter_all, hear, seat_couple, send, with_fastest_band, with_server }
 
 test "newcomers come in at an end when the tune starts again" with scenarios {
   with_server(() => {
@@ -20,6 +20,22 @@ test "newcomers come in at an end when the tune starts again" with scenarios {
       """)
     expect hear("Ann", "You're").contains("You're L1, lark of the ones.")
     expect send("Bob", "hall").lines()[3] == `           Ann \/ Bob           ones  <- you`
+  })
+}
+
+test "a lone player stands out in peace at the end, and comes back among the twos" with scenarios {
+  with_fastest_band(() => {
+    enter("Ann")
+    _ = send("Ann", "join")
+    rows = hear("Ann", "Catch your breath").lines()
+    expect rows[rows.size - 3].starts_with("== ")
+    expect rows.last_items(2) == [
+      "You've reached the end of the hall. Catch your breath this time.",
+      "Type ask to find a partner.",
+    ]
+
+    next = hear("Ann", "You're").lines()
+    expect next[0].starts_with("== ") and next[2].starts_with("You're L2, lark of the twos.")
   })
 }
 

@@ -1,6 +1,6 @@
 // What guests say, and then the limits on talk.
 import tasks
-import server/scenarios { wait }
+import server/scenarios { wait, write_bytes }
 import ../command
 import ./helpers {
   catch_up, couples, enter, enter_all, hear, seat_couple, send, with_fastest_band, with_server,
@@ -34,6 +34,16 @@ test "words lose the spaces at their ends, and are otherwise passed on as typed"
     enter_all(["Ann", "Bob"])
     expect send("Ann", "SAY   Ceud  Mìle Fàilte!  ") == "You say: Ceud  Mìle Fàilte!\n"
     expect catch_up("Bob") == "Ann says: Ceud  Mìle Fàilte!\n"
+  })
+}
+
+test "words lose the tabs at their ends, and a byte that isn't UTF-8 is replaced" with scenarios {
+  with_server(() => {
+    enter_all(["Ann", "Bob"])
+    not_utf8: List<u8> = [0xff]
+    reply = write_bytes("Ann", concat(["say \ta", not_utf8, "b\t\n"]), 1s)
+    expect reply.bytes() == "You say: a\u{fffd}b\n"
+    expect write_bytes("Bob", "", 1s).bytes() == "Ann says: a\u{fffd}b\n"
   })
 }
 
