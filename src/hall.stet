@@ -13,7 +13,7 @@ import ./printable { is_printable }
 import ./programme { Programme }
 import ./view
 
-part asking, chatter
+part asking, talking
 
 const max_outbox_size = 16 << 10  // A guest who falls further behind than this is disconnected.
 const room_for_asks = 40 << 10    // This is over nine minutes of asks, at their limit.

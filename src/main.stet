@@ -8,9 +8,9 @@ import shared_state
 import tasks
 import server/listener
 import ./command { Session }
+import ./connection { handle_connection, listener_options, send_goodbye }
 import ./floor { Floor }
 import ./hall { Hall, Shared, Tempo, change_hall }
-import ./talk
 
 // The claims on Hall say what each of its methods may do. These say that no command goes round
 // them, by playing a beat itself or by making a new hall.
@@ -49,10 +49,10 @@ fn main() {
     has_listened = listener.serve(
       address.host,
       address.port,
-      talk.options,
+      listener_options,
       port => Console.line("listening on {address.line_with_port(port)}"),
-      connection => talk.handle_connection(edit connection),
-      talk.send_goodbye,
+      connection => handle_connection(edit connection),
+      send_goodbye,
       background: play,
     )
     if not has_listened { tasks.quit(1) }

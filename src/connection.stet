@@ -11,7 +11,7 @@ const max_line_size = 1024
 const batch_size = 16 << 10
 const too_long_notice = "That line was too long."
 
-pub const options: listener.Options = listener.Options {
+pub const listener_options: listener.Options = listener.Options {
   max_connections: max_guests,
   files_per_connection: 0,
   memory_per_connection: 128 << 10,
