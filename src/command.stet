@@ -26,7 +26,7 @@ pub const help = """
   Other:    who        help        quit
   """
 
-pub type Reply = say(Text) | nothing | goodbye
+pub type Reply = text(Text) | nothing | goodbye
 
 // What a connection keeps for its guest. Nobody else sees the draft until it's submitted.
 pub data Session { name: Text, draft: Draft? = none }
@@ -57,7 +57,7 @@ pub fn Session.run(edit self, line: Str) -> Reply {
 
   // Whatever follows `say`, it's no answer and no other command.
   claim if is_talk(line) {
-    result is :say(_)
+    result is :text(_)
       and identical(self, old self)
       and answer_call never called
       and Hall.join never called
@@ -76,12 +76,12 @@ pub fn Session.run(edit self, line: Str) -> Reply {
 
   // This is most likely talk without its `say`, and carrying it out could cost the guest dearly.
   if others is not none and word is "quit" | "sit" | "join" | "submit" {
-    return :say("Type {word} by itself, or say WORDS to talk.")
+    return :text("Type {word} by itself, or say WORDS to talk.")
   }
 
   if word == "quit" { return :goodbye }
 
-  :say(@carry_out(word, rest) catch problem {
+  :text(@carry_out(word, rest) catch problem {
     match problem {
       Mistake(mistake) => mistake.advice
       Refusal(refusal) => refusal.explain()

@@ -36,7 +36,7 @@ pub fn handle_connection(edit connection: listener.Connection) {
     connection.mark_idle()
     reply: Reply = match reader.next(edit connection, visit.name) {
       :line(bytes) => session.run(bytes.utf8_lossy())
-      :too_long => :say(too_long_notice)
+      :too_long => :text(too_long_notice)
       :nothing => :nothing
     }
 
@@ -48,7 +48,7 @@ pub fn handle_connection(edit connection: listener.Connection) {
     }
 
     match reply {
-      :say(text) => connection.send("{text}\n")
+      :text(text) => connection.send("{text}\n")
       :nothing => {}
       :goodbye => return connection.send("Haste ye back!\n")
     }

@@ -93,11 +93,11 @@ pub type Hall {
   }
   // Points only come from answers, and only the caller asks for those.
   claim every method except [answer, exit] { has_same_points(old self, self) }
-  claim every method except [play_beat, speak] {
+  claim every method except [play_beat, give_call] {
     every name: Text { not is_asked_anew(old self, self, name) }
   }
   // Only the band, or a dancer's own answer or departure, takes away their chance to score.
-  claim every method except [play_beat, speak, close_call, answer, sit, exit] {
+  claim every method except [play_beat, give_call, close_call, answer, sit, exit] {
     every name: Text { step_owed(self, name) == step_owed(old self, name) }
   }
 
@@ -345,7 +345,7 @@ pub fn Hall.play_beat(edit self, edit tx: Tx, now: MonotonicTime) {
     @floor.next_beat()
   }
 
-  if open_call(@floor.dance, @floor.beat) is some(call) { @speak(edit tx, call) }
+  if open_call(@floor.dance, @floor.beat) is some(call) { @give_call(edit tx, call) }
 }
 
 fn Hall.announce(edit self, edit tx: Tx) {
@@ -372,7 +372,7 @@ fn Hall.close_call(edit self, edit tx: Tx) {
 }
 
 // Those who are sitting or standing out are left in peace, so that they can compose.
-fn Hall.speak(edit self, edit tx: Tx, call: Call) {
+fn Hall.give_call(edit self, edit tx: Tx, call: Call) {
   proved require open_call(@floor.dance, @floor.beat) == call
 
   // Each dancer is asked for their step when its call is first made, and at no other time.
