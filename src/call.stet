@@ -62,10 +62,10 @@ pub fn Call.words(self, beat: Int) -> Text {
 
 pub fn Call.heading(self) -> Text { ">> {@figure.notation()}  [{@figure.step().key}]" }
 
-// What a call asks of one guest.
-pub type Ask = step(Step, has_kept_hands: Bool) | stand_still | practice(Step)
+// What a call wants of one guest.
+pub type Cue = step(Step, has_kept_hands: Bool) | stand_still | practice(Step)
 
-pub fn Call.ask_of(self, dance: Dance, dancer: Dancer) -> Ask {
+pub fn Call.cue_for(self, dance: Dance, dancer: Dancer) -> Cue {
   if not @figure.is_danced_by(dancer) { return :stand_still }
   has_kept_hands = @start > 0 and dance.frames[@start - 1].is_holding(dancer)
   :step(@figure.step(), has_kept_hands)
@@ -95,20 +95,20 @@ pub type Tally {
   pub readonly points: Int = 0,
   pub readonly streak: Int = 0,
   pub readonly best_streak: Int = 0,
-  pub readonly ask: Ask? = none,
+  pub readonly cue: Cue? = none,
 }
   claim every method except [answer] { @points == old @points }
 
 pub fn Tally.new() -> Tally { Tally {} }
 
-pub fn Tally.hear(edit self, ask: Ask) { @ask = ask }
+pub fn Tally.hear(edit self, cue: Cue) { @cue = cue }
 
 // Lets a guest off the open call.
-pub fn Tally.excuse(edit self) { @ask = none }
+pub fn Tally.excuse(edit self) { @cue = none }
 
 // Closes the open call. Returns true if the guest should have danced to it and didn't answer.
 pub fn Tally.close(edit self) -> Bool {
-  has_missed = @ask.take() is some(:step(_, _))
+  has_missed = @cue.take() is some(:step(_, _))
   if has_missed { @streak = 0 }
   has_missed
 }
@@ -117,13 +117,13 @@ pub fn Tally.close(edit self) -> Bool {
 // try at that call.
 pub fn Tally.answer(edit self, step: Step, timing: Timing) -> Text {
   claim (@points > old @points)
-    == (timing.points > 0 and old @ask is some(:step(wanted, _)) and wanted == step)
-  claim @points == old @points or (@points > old @points and @ask is none)
+    == (timing.points > 0 and old @cue is some(:step(wanted, _)) and wanted == step)
+  claim @points == old @points or (@points > old @points and @cue is none)
 
-  ask = @ask else return "There's no call for you to answer just now."
+  cue = @cue else return "There's no call for you to answer just now."
   if timing is :too_soon { return timing.remark }
-  @ask = none
-  match ask {
+  @cue = none
+  match cue {
     :practice(wanted) => if step == wanted {
       "{timing.remark} (practice)"
     } else {

@@ -23,15 +23,15 @@ test "each figure is called and counted in, however short the one before it" {
       + "5:>> partners set  [v] 6:2 7:1 8:NOW 9:>> twos cross right  [x] 10:2 11:1 12:NOW"
 }
 
-test "a call asks a step only of those it names, and knows who has kept hands" {
+test "a call wants a step only of those it names, and knows who has kept hands" {
   dance = sample()
-  asks = [0, 8].map(beat => {
+  cues = [0, 8].map(beat => {
     call = open_call(dance, beat) else panic("a figure starts on this beat")
-    Dancer.all.map(dancer => call.ask_of(dance, dancer))
+    Dancer.all.map(dancer => call.cue_for(dance, dancer))
   })
 
-  expect asks[0] == [:step(:turn, false), :step(:turn, false), :stand_still, :stand_still]
-  expect asks[1] == [:step(:set, true), :step(:set, true), :step(:set, false), :step(:set, false)]
+  expect cues[0] == [:step(:turn, false), :step(:turn, false), :stand_still, :stand_still]
+  expect cues[1] == [:step(:set, true), :step(:set, true), :step(:set, false), :step(:set, false)]
 }
 
 test "on the beat means within a third of a beat" {

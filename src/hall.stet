@@ -3,7 +3,7 @@
 import rate_limit { Window, WindowLimit }
 import shared_state { SharedState, Table, Tx, Visitor }
 import tasks
-import ./call { Ask, Call, Tally, call_stays_open, judge, open_call, warning_beats }
+import ./call { Call, Cue, Tally, call_stays_open, judge, open_call, warning_beats }
 import ./dance { Dance }
 import ./figure { Step }
 import ./floor { Floor, Promise, has_started_again, is_one_beat_on, keeps_places, only_departs }
@@ -91,10 +91,10 @@ pub type Hall {
   claim every name: Text {
     step_owed(self, name) is none or step_owed(self, name) == step_for(@floor, name)
   }
-  // Points only come from answers, and only the caller asks for those.
+  // Points only come from answers, and only the caller cues those.
   claim every method except [answer, exit] { has_same_points(old self, self) }
   claim every method except [play_beat, give_call] {
-    every name: Text { not is_asked_anew(old self, self, name) }
+    every name: Text { not is_cued_anew(old self, self, name) }
   }
   // Only the band, or a dancer's own answer or departure, takes away their chance to score.
   claim every method except [play_beat, give_call, close_call, answer, sit, exit] {
@@ -117,7 +117,7 @@ spec fn others_keep_points(before: Hall, after: Hall, name: Str) -> Bool {
   }
 }
 
-spec fn is_asked_anew(before: Hall, after: Hall, name: Str) -> Bool {
+spec fn is_cued_anew(before: Hall, after: Hall, name: Str) -> Bool {
   step_owed(after, name) is not none and step_owed(after, name) != step_owed(before, name)
 }
 
@@ -133,7 +133,7 @@ spec fn step_for(floor: Floor, name: Str) -> Step? {
 
 // The step that this guest can still score with.
 spec fn step_owed(hall: Hall, name: Str) -> Step? {
-  if hall.guests.get(name)?.tally.ask is some(:step(step, _)) { step } else { none }
+  if hall.guests.get(name)?.tally.cue is some(:step(step, _)) { step } else { none }
 }
 
 // A call is first made on this beat.
@@ -317,12 +317,12 @@ pub fn Hall.play_beat(edit self, edit tx: Tx, now: MonotonicTime) {
 
   claim @beat_began == now and @tempo == old @tempo
 
-  // Each dancer is asked for their step when its call is first made, and at no other time.
+  // Each dancer is cued for their step when its call is first made, and at no other time.
   claim every name: Text {
     if is_calling(@floor) and @guests.has(name) {
       step_owed(self, name) == step_for(@floor, name)
     } else {
-      not is_asked_anew(old self, self, name)
+      not is_cued_anew(old self, self, name)
     }
   }
 
@@ -375,12 +375,12 @@ fn Hall.close_call(edit self, edit tx: Tx) {
 fn Hall.give_call(edit self, edit tx: Tx, call: Call) {
   proved require open_call(@floor.dance, @floor.beat) == call
 
-  // Each dancer is asked for their step when its call is first made, and at no other time.
+  // Each dancer is cued for their step when its call is first made, and at no other time.
   claim every name: Text {
     if is_calling(@floor) and @guests.has(name) {
       step_owed(self, name) == step_for(@floor, name)
     } else {
-      not is_asked_anew(old self, self, name)
+      not is_cued_anew(old self, self, name)
     }
   }
 
@@ -397,7 +397,7 @@ fn Hall.give_call(edit self, edit tx: Tx, call: Call) {
       if is_new and names[..at].has(other) {
         step_owed(self, other) == step_for(@floor, other)
       } else {
-        not is_asked_anew(old self, self, other)
+        not is_cued_anew(old self, self, other)
       }
     }
 
@@ -405,13 +405,13 @@ fn Hall.give_call(edit self, edit tx: Tx, call: Call) {
       is_new or step_owed(self, other) == step_owed(old self, other)
     }
 
-    ask: Ask = match @floor.part_of(name) {
+    cue: Cue = match @floor.part_of(name) {
       :watching | :standing_out => continue
       :waiting => :practice(call.figure.step())
-      :dancing(_, dancer) => call.ask_of(@floor.dance, dancer)
+      :dancing(_, dancer) => call.cue_for(@floor.dance, dancer)
     }
 
-    if is_new { @guests.at_to_edit(name).tally.hear(ask) }
+    if is_new { @guests.at_to_edit(name).tally.hear(cue) }
     @tell(edit tx, name, words)
   }
 }

@@ -1,4 +1,4 @@
-// Who has asked whom to dance. Guests call these asks, but in the code an Ask is part of a call.
+// Who has asked whom to dance.
 import shared_state { Table, Visitor }
 import ./lines { Role }
 

@@ -24,7 +24,8 @@ pub fn hear(client: net.Conn, text: Str) -> Text {
   heard
 }
 
-pub fn ask(client: net.Conn, lines: Str, until: Str) -> Text {
+// Sends some lines, and returns all that was read by the time that `until` arrived.
+pub fn exchange(client: net.Conn, lines: Str, until: Str) -> Text {
   client.add("{lines}\n".bytes)
   hear(client, until)
 }

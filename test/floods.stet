@@ -1,16 +1,16 @@
 // Floods one dancer with asks and talk while he reads nothing, and then has him send a huge line.
 import net
-import ./driving { ask }
+import ./driving { exchange }
 
 // A guest comes in, types these lines and goes home. Returns all that they were told.
 fn visit(name: Str, lines: Str) -> Text {
-  ask(net.connect("127.0.0.1", driving.port()), "{name}\n{lines}quit", "Haste ye back!")
+  exchange(net.connect("127.0.0.1", driving.port()), "{name}\n{lines}quit", "Haste ye back!")
 }
 
 fn main() {
   server = driving.start_server()
   bob = net.connect("127.0.0.1", driving.port())
-  _ = ask(bob, "Bob\njoin", "You're L1")
+  _ = exchange(bob, "Bob\njoin", "You're L1")
 
   var asks = 0
   for number in 0..1000 {
@@ -25,7 +25,7 @@ fn main() {
     panic("Eve didn't make just 5 of her 3,000 remarks")
   }
 
-  heard = ask(bob, "{" ".repeat(50 << 20)}quit\nhall\nwho", "Here tonight")
+  heard = exchange(bob, "{" ".repeat(50 << 20)}quit\nhall\nwho", "Here tonight")
   if heard.count("Eve says") != 5 { panic("Bob didn't hear just 5 remarks") }
   if heard.count("That line was too long.") != 1 { panic("Bob's line wasn't refused just once") }
   if not heard.contains("<- you") { panic("Bob lost his place") }

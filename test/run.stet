@@ -3,7 +3,7 @@
 import exec
 import net
 import unix
-import ./driving { ask, hear }
+import ./driving { exchange, hear }
 
 const max_guests = 500
 
@@ -11,14 +11,14 @@ const max_guests = 500
 // another.
 fn check_promises(clients: [net.Conn]) {
   half = max_guests / 2
-  _ = ask(clients[half], "ask P0z as robin", "You've asked P0z to dance.")
+  _ = exchange(clients[half], "ask P0z as robin", "You've asked P0z to dance.")
   for client in clients[2..] { client.add("ask P0z as robin\nwho\n".bytes) }
   var refused = 0
   for client in clients[2..] {
     refused += hear(client, "Here tonight").count("P0z has had too many asks.")
   }
 
-  heard = ask(clients[0], "who", "Here tonight").count("asks you to dance")
+  heard = exchange(clients[0], "who", "Here tonight").count("asks you to dance")
   if heard != 10 or refused != max_guests - 12 {
     panic("the guest whom everyone asked heard {heard} asks, and {refused} were refused")
   }
@@ -26,10 +26,10 @@ fn check_promises(clients: [net.Conn]) {
   for lark in 0..half {
     robin = lark + half
     if lark > 0 {
-      _ = ask(clients[robin], "ask P{lark}z as robin", "You've asked")
+      _ = exchange(clients[robin], "ask P{lark}z as robin", "You've asked")
     }
 
-    _ = ask(clients[lark], "yes P{robin}z", "will dance together")
+    _ = exchange(clients[lark], "yes P{robin}z", "will dance together")
   }
 
   for lark in 0..half {
@@ -62,13 +62,13 @@ fn main() {
   var clients = List<net.Conn>()
   for number in 0..max_guests {
     client = net.connect("127.0.0.1", port)
-    _ = ask(client, "P{number}z\njoin", "You'll come in")
+    _ = exchange(client, "P{number}z\njoin", "You'll come in")
     clients.push(client)
   }
 
   _ = hear(net.connect("127.0.0.1", port), "The hall is full.")
   for client in clients { _ = hear(client, "You're ") }
-  chart = ask(clients[0], "hall\nwho", "Here tonight").cut_text("Here tonight").0
+  chart = exchange(clients[0], "hall\nwho", "Here tonight").cut_text("Here tonight").0
   lines = chart.cut_text("~ the band ~").1 else panic("there's no chart of the hall")
   for number in 0..max_guests {
     if lines.count("P{number}z") != 1 { panic("player {number} doesn't have exactly one place") }
@@ -79,8 +79,8 @@ fn main() {
 
   // This is the longest draft that there can be, and its chart is the largest.
   longest = "ones set; ".repeat(15) + "neighbors cross"
-  _ = ask(clients[1], "compose reel Long\nadd {longest}\nchart", " 16. neighbors cross")
-  _ = ask(clients[1], "submit", "Accepted!")
+  _ = exchange(clients[1], "compose reel Long\nadd {longest}\nchart", " 16. neighbors cross")
+  _ = exchange(clients[1], "submit", "Accepted!")
   for client in clients { _ = hear(client, "== \"Long\", a 32-bar reel by P1z ==") }
 
   // On Windows, :term is a kill.
