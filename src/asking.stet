@@ -28,8 +28,8 @@ pub fn Refusal.explain(self) -> Text {
   }
 }
 
-spec fn invites(invitation: Invitation, name: Str) -> Bool {
-  invitation.from != name and (invitation.to is none or invitation.to == name)
+spec fn is_open_to(ask: Ask, name: Str) -> Bool {
+  ask.from != name and (ask.to is none or ask.to == name)
 }
 
 spec fn is_free(hall: Hall, name: Str) -> Bool {
@@ -38,25 +38,23 @@ spec fn is_free(hall: Hall, name: Str) -> Bool {
 }
 
 spec fn has_no_new_asks(before: Hall, after: Hall) -> Bool {
-  every now in after.invitations.standing {
-    any was in before.invitations.standing {
+  every now in after.asks.standing {
+    any was in before.asks.standing {
       now.from == was.from and now.to == was.to and now.role == was.role
     }
   }
 }
 
-spec fn adds_at_most(before: Hall, after: Hall, invitation: Invitation) -> Bool {
-  every each in after.invitations.standing {
-    each == invitation or before.invitations.standing.has(each)
-  }
+spec fn adds_at_most(before: Hall, after: Hall, ask: Ask) -> Bool {
+  every each in after.asks.standing { each == ask or before.asks.standing.has(each) }
 }
 
-// This guest was invited, and is now promised to the asker, who has the role that they chose. No
-// other promise is new, and nobody has joined but whichever of the two was sitting.
-spec fn has_accepted(before: Floor, after: Floor, name: Str, invitation: Invitation) -> Bool {
-  asker = invitation.from
-  (lark, robin) = if invitation.role is :lark { (asker, name) } else { (name, asker) }
-  invites(invitation, name)
+// The ask was open to this guest, and the two are now promised, in the roles that the asker chose.
+// No other promise is new, and nobody has joined but whichever of the two was sitting.
+spec fn has_accepted(before: Floor, after: Floor, name: Str, ask: Ask) -> Bool {
+  asker = ask.from
+  (lark, robin) = if ask.role is :lark { (asker, name) } else { (name, asker) }
+  is_open_to(ask, name)
     and after.promises == before.promises + [Promise { lark, robin }]
     and after.waiting
       == before.waiting
@@ -65,7 +63,7 @@ spec fn has_accepted(before: Floor, after: Floor, name: Str, invitation: Invitat
 }
 
 spec fn has_said_yes(before: Hall, after: Hall, name: Str, asker: Str) -> Bool {
-  any each in before.invitations.standing {
+  any each in before.asks.standing {
     each.from == asker and has_accepted(before.floor, after.floor, name, each)
   }
 }
@@ -82,19 +80,19 @@ pub fn Hall.ask(
 ) -> Text {
   require @guests.has(name)
   claim identical(@floor, old @floor) or has_said_yes(old self, self, name, other)
-  claim adds_at_most(old self, self, Invitation { from: name, to: other, role })
+  claim adds_at_most(old self, self, Ask { from: name, to: other, role })
   claim if fails { identical(self, old self) }
 
   @check_is_another_guest(name, other)
   @check_can_pair(name, other)
-  if @invitations.between(other, name) is some(theirs) { return @accept(edit tx, name, theirs) }
-  if @invitations.has_asked(name, other) { fail Refusal.asked_already(other) }
+  if @asks.between(other, name) is some(theirs) { return @accept(edit tx, name, theirs) }
+  if @asks.has_asked(name, other) { fail Refusal.asked_already(other) }
   if @guests.at(other).asks_received.remaining(ask_limit, now) == 0 {
     fail Refusal.too_many_asks(other)
   }
 
   _ = @guests.at_to_edit(other).asks_received.try_take(ask_limit, now)
-  @invitations.add(Invitation { from: name, to: other, role })
+  @asks.add(Ask { from: name, to: other, role })
   @tell_of_ask(edit tx, other, name)
   "You've asked {other} to dance."
 }
@@ -102,20 +100,20 @@ pub fn Hall.ask(
 // Says yes to the oldest open ask that this guest can, or else makes one. Returns the reply.
 pub fn Hall.ask_anyone(edit self, edit tx: Tx, name: Str) -> Text {
   require @guests.has(name)
-  claim identical(@floor, old @floor) or any each in old @invitations.standing {
+  claim identical(@floor, old @floor) or any each in old @asks.standing {
     each.to is none and has_accepted(old @floor, @floor, name, each)
   }
 
-  claim adds_at_most(old self, self, Invitation { from: name, to: none, role: :lark })
+  claim adds_at_most(old self, self, Ask { from: name, to: none, role: :lark })
   claim if fails { identical(self, old self) }
 
   if @floor.is_promised(name) { fail Refusal.you_are_promised }
   partner = @floor.lines.partner_of(name)
-  oldest = @invitations.standing.first_where(
+  oldest = @asks.standing.first_where(
     each => each.to is none and each.from != name and partner != each.from
   )
-  if oldest is some(invitation) { return @accept(edit tx, name, invitation) }
-  @invitations.add(Invitation { from: name, to: none, role: :lark })
+  if oldest is some(ask) { return @accept(edit tx, name, ask) }
+  @asks.add(Ask { from: name, to: none, role: :lark })
   "You're looking for a partner."
 }
 
@@ -123,17 +121,17 @@ pub fn Hall.say_yes(edit self, edit tx: Tx, name: Str, asker: Str) -> Text {
   claim if succeeds { has_said_yes(old self, self, name, asker) } else { identical(self, old self) }
 
   @check_is_another_guest(name, asker)
-  invitation = @invitations.between(asker, name) else fail Refusal.not_asked_by(asker)
+  ask = @asks.between(asker, name) else fail Refusal.not_asked_by(asker)
   @check_can_pair(name, asker)
-  @accept(edit tx, name, invitation)
+  @accept(edit tx, name, ask)
 }
 
 pub fn Hall.say_no(edit self, edit tx: Tx, name: Str, asker: Str) -> Text {
   claim if fails { identical(self, old self) }
 
   @check_is_another_guest(name, asker)
-  if @invitations.made_by(asker)?.to != name { fail Refusal.not_asked_by(asker) }
-  @invitations.end_from(asker)
+  if @asks.made_by(asker)?.to != name { fail Refusal.not_asked_by(asker) }
+  @asks.end_from(asker)
   @tell(edit tx, asker, "{name} says no, thank you.")
   "You turn {asker} down."
 }
@@ -158,24 +156,24 @@ fn Hall.tell_of_ask(edit self, edit tx: Tx, name: Str, asker: Str) {
 }
 
 // Makes a promise, and returns the reply for the guest who said yes.
-fn Hall.accept(edit self, edit tx: Tx, name: Str, invitation: Invitation) -> Text {
-  proved require @invitations.standing.has(invitation) and invites(invitation, name)
-  proved require not @floor.is_promised(name) and not @floor.is_promised(invitation.from)
-  claim has_accepted(old @floor, @floor, name, invitation)
-  claim every each in @invitations.standing { (old @invitations.standing).has(each) }
+fn Hall.accept(edit self, edit tx: Tx, name: Str, ask: Ask) -> Text {
+  proved require @asks.standing.has(ask) and is_open_to(ask, name)
+  proved require not @floor.is_promised(name) and not @floor.is_promised(ask.from)
+  claim has_accepted(old @floor, @floor, name, ask)
+  claim every each in @asks.standing { (old @asks.standing).has(each) }
 
-  asker = invitation.from
+  asker = ask.from
 
   // Their own asks end first, so that neither of them is told that one has lapsed.
-  @invitations.end_from(asker)
-  @invitations.end_from(name)
+  @asks.end_from(asker)
+  @asks.end_from(name)
   @lapse_asks_of(edit tx, asker)
   @lapse_asks_of(edit tx, name)
-  prove every each in @invitations.standing {
+  prove every each in @asks.standing {
     each.from != asker and each.from != name and each.to != asker and each.to != name
   }
 
-  promise = match invitation.role {
+  promise = match ask.role {
     :lark => Promise { lark: asker, robin: name }
     :robin => Promise { lark: name, robin: asker }
   }
@@ -190,21 +188,21 @@ fn Hall.accept(edit self, edit tx: Tx, name: Str, invitation: Invitation) -> Tex
 
 // Ends the asks that others have made of this guest, and tells the askers.
 fn Hall.lapse_asks_of(edit self, edit tx: Tx, name: Str) {
-  claim @invitations.standing == (old @invitations.standing).filter(each => each.to != name)
+  claim @asks.standing == (old @asks.standing).filter(each => each.to != name)
 
-  for invitation in @invitations.end_to(name) { @tell(edit tx, invitation.from, lapse_notice) }
+  for ask in @asks.end_to(name) { @tell(edit tx, ask.from, lapse_notice) }
 }
 
 // Tells guests what has come of asks and promises, as the lines are about to change.
 fn Hall.settle_asks(edit self, edit tx: Tx) {
   claim identical(@floor, old @floor) and identical(@programme, old @programme)
 
-  lapsed = @invitations.move_on()
+  lapsed = @asks.move_on()
   for name in @guest_names() {
     invariant has_same_guests(old self, self)
 
     if view.farewell(@floor, name) is some(news) { @tell(edit tx, name, news) }
-    if lapsed.any(invitation => invitation.from == name) { @tell(edit tx, name, lapse_notice) }
+    if lapsed.any(ask => ask.from == name) { @tell(edit tx, name, lapse_notice) }
   }
 }
 
@@ -212,5 +210,5 @@ fn Hall.settle_asks(edit self, edit tx: Tx) {
 fn Hall.needs_a_partner(self, name: Str) -> Bool {
   @floor.lines.partner_of(name) is none
     and @floor.lines.seat_of(name) is not none
-    and @invitations.made_by(name) is none
+    and @asks.made_by(name) is none
 }

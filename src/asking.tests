@@ -266,7 +266,7 @@ fn compare_with_model(actions: [Action]) {
 
     expect hall.floor.lines.couples == model.couples
     expect hall.take_news_of_asks().sorted() == replace(edit model.told, []).sorted()
-    chart = view.hall(hall.floor, hall.invitations, me)
+    chart = view.hall(hall.floor, hall.asks, me)
     expect chart.lines()[1..].filter(row => row.contains(":")).join("\n")
       == model.last_rows_of_chart().join("\n")
   }

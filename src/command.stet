@@ -119,7 +119,7 @@ fn Session.carry_out(edit self, word: Str, rest: Str) -> Text {
       change_hall((hall, tx) => hall.say(edit tx, name, words, Clock.monotonic()))
     }
     "scores" => shared_state.read(Shared, hall => hall.describe_scores(name))
-    "hall" => shared_state.read(Shared, hall => view.hall(hall.floor, hall.invitations, name))
+    "hall" => shared_state.read(Shared, hall => view.hall(hall.floor, hall.asks, name))
     "floor" => shared_state.read(Shared, hall => view.set(hall.floor, name))
     "card" => shared_state.read(Shared, hall => view.card(hall.floor.dance.card))
     "dances" => shared_state.read(Shared, hall => view.dances(hall.programme))

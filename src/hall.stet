@@ -3,11 +3,11 @@
 import rate_limit { Window, WindowLimit }
 import shared_state { SharedState, Table, Tx, Visitor }
 import tasks
+import ./ask { Ask, Asks }
 import ./call { Call, Cue, Tally, call_stays_open, judge, open_call, warning_beats }
 import ./dance { Dance }
 import ./figure { Step }
 import ./floor { Floor, Promise, has_started_again, is_one_beat_on, keeps_places, only_departs }
-import ./invitation { Invitation, Invitations }
 import ./lines { Lines, Role }
 import ./printable { is_printable }
 import ./programme { Programme }
@@ -50,7 +50,7 @@ pub type Hall {
   tempo: Tempo,
   beat_began: MonotonicTime,
   guests: Table<Text, Guest> = Table(),
-  pub readonly invitations: Invitations = Invitations(),
+  pub readonly asks: Asks = Asks(),
   remarks_made: Window = Window(),  // This counts those of guests who have gone home, too.
 }
   // Only the band moves anyone. Whatever a guest does, the same dancers or their stand-ins are in
@@ -82,7 +82,7 @@ pub type Hall {
     @floor.promises == old @floor.promises
   }
   // An ask doesn't outlast either of its guests, or a promise that either of them makes.
-  claim every each in @invitations.standing {
+  claim every each in @asks.standing {
     is_free(self, each.from) and if each.to is some(to) { is_free(self, to) }
   }
   claim every method except [ask, ask_anyone] { has_no_new_asks(old self, self) }
@@ -163,7 +163,7 @@ pub fn Hall.new(tempo: Tempo, now: MonotonicTime) -> Hall {
 
 fn Hall.visit_tables(edit self, edit visitor: Visitor) {
   @guests.visit_with_rows(edit visitor, Guest.visit_tables)
-  @invitations.visit_tables(edit visitor)
+  @asks.visit_tables(edit visitor)
 }
 
 pub fn new(tempo: Tempo) -> SharedState<Hall> {
@@ -219,7 +219,7 @@ pub fn Hall.exit(edit self, edit tx: Tx, name: Str) {
 
   _ = @sit(edit tx, name)
   @lapse_asks_of(edit tx, name)
-  @invitations.forget(name, @guests.keys())
+  @asks.forget(name, @guests.keys())
   @guests.remove(name)
 }
 
@@ -271,7 +271,7 @@ pub fn Hall.sit(edit self, edit tx: Tx, name: Str) -> Text {
 
   part = @floor.part_of(name)
   @floor.depart(name)
-  @invitations.end_from(name)
+  @asks.end_from(name)
   @guests.at_to_edit(name).tally.excuse()
   if part is :dancing(ones, _) {
     for other in @floor.lines.players_in(ones, ones + 2) {

@@ -1,10 +1,10 @@
 // Puts the floor and the programme into words and pictures.
+import ./ask { Asks }
 import ./call { Tally }
 import ./chart { Panel }
 import ./dance { Draft }
 import ./figure { Dancer, Who, beats_per_bar, mate }
 import ./floor { Floor, dancer_in }
-import ./invitation { Invitations }
 import ./lines { Couple, Role }
 import ./programme { Programme }
 
@@ -29,7 +29,7 @@ fn bar_of(floor: Floor) -> Text {
   if floor.beat < 0 { "intro" } else { "bar {floor.beat / beats_per_bar + 1}" }
 }
 
-pub fn hall(floor: Floor, invitations: Invitations, viewer: Str) -> Text {
+pub fn hall(floor: Floor, asks: Asks, viewer: Str) -> Text {
   var rows: List<Text> = [
     "{billing(floor.dance.card)}: {bar_of(floor)}",
     "          ~ the band ~",
@@ -49,8 +49,8 @@ pub fn hall(floor: Floor, invitations: Invitations, viewer: Str) -> Text {
 
   if not floor.waiting.is_empty() { rows.push("Waiting to come in: {floor.waiting.join(", ")}") }
   for promise in floor.promises { rows.push("Promised: {promise.lark} and {promise.robin}") }
-  for invitation in invitations.standing {
-    if invitation.to is none { rows.push("Looking for a partner: {invitation.from}") }
+  for ask in asks.standing {
+    if ask.to is none { rows.push("Looking for a partner: {ask.from}") }
   }
 
   rows.join("\n")
