@@ -93,7 +93,7 @@ pub fn Hall.ask(
 
   _ = @guests.at_to_edit(other).asks_received.try_take(ask_limit, now)
   @asks.add(Ask { from: name, to: other, role })
-  @tell_of_ask(edit tx, other, name)
+  @tell(edit tx, other, "{name} asks you to dance. Type yes {name} or no {name}.", is_ask: true)
   "You've asked {other} to dance."
 }
 
@@ -145,14 +145,6 @@ fn Hall.check_can_pair(self, name: Str, other: Str) {
   if @floor.is_promised(name) { fail Refusal.you_are_promised }
   if @floor.is_promised(other) { fail Refusal.promised(other) }
   if @floor.lines.partner_of(name) == other { fail Refusal.partners_already }
-}
-
-// A guest can't help being asked, so asks have room of their own in an outbox.
-fn Hall.tell_of_ask(edit self, edit tx: Tx, name: Str, asker: Str) {
-  line = "{asker} asks you to dance. Type yes {asker} or no {asker}."
-  edit outbox = @guests.at_to_edit(name).outbox
-  outbox.excused_size = min(outbox.excused_size + line.size + 1, room_for_asks)
-  @tell(edit tx, name, line)
 }
 
 // Makes a promise, and returns the reply for the guest who said yes.

@@ -13,27 +13,14 @@ import ./printable { is_printable }
 import ./programme { Programme }
 import ./view
 
-part asking, talking
+part asking, outbox, talking
 
-const max_outbox_size = 16 << 10  // A guest who falls further behind than this is disconnected.
-const room_for_asks = 40 << 10    // This is over nine minutes of asks, at their limit.
 const leaders_shown = 10
-const news_added = tasks.Notify.new()
 
 pub shared port Shared = SharedState<Hall>
 
 // The band's speed, as a percentage of each tune's usual one.
 pub type Tempo = Int where 25 <= it <= 400
-
-// What a guest has yet to be sent. If `is_last` is set, their connection ends after that.
-// A change copies each row that it edits, so the text and the talk are shared between copies.
-// Otherwise, talk in a full hall would copy more than the speaker's memory limit allows.
-pub data Outbox {
-  text: Frozen<Text> = Frozen.of(""),   // This is everything but talk.
-  talk: Table<Size, Remark> = Table(),  // These are numbered from 0, in the order they were said.
-  is_last: Bool = false,
-  excused_size: Size = 0,  // This much of the text doesn't count toward falling behind.
-}
 
 type Guest {
   outbox: Outbox = Outbox {},
@@ -446,26 +433,4 @@ pub fn Hall.describe_scores(self, viewer: Str) -> Text {
   }
 
   rows.join("\n")
-}
-
-// The key that is woken when something is added to this guest's outbox.
-pub fn news_for(name: Str) -> tasks.Notify { news_added.derive_from_text(name) }
-
-pub fn Hall.has_news(self, name: Str) -> Bool {
-  outbox = @guests.at(name).outbox
-  not outbox.text.is_empty() or not outbox.talk.is_empty()
-}
-
-pub fn Hall.take_outbox(edit self, name: Str) -> Outbox {
-  replace(edit @guests.at_to_edit(name).outbox, Outbox {})
-}
-
-// Only a guest's own task writes to their socket, so a slow reader never holds up the band.
-fn Hall.tell(edit self, edit tx: Tx, name: Str, line: Str) {
-  edit outbox = @guests.at_to_edit(name).outbox
-  if outbox.is_last { return }
-  outbox.is_last = outbox.text.size + line.size > max_outbox_size + outbox.excused_size
-  news = if outbox.is_last { "You fell too far behind the band.\n" } else { "{line}\n" }
-  outbox.text.edit_value(text => text.add(news))
-  tx.wake_all(news_for(name))
 }

@@ -2,8 +2,6 @@
 part of hall
 
 pub const max_words_length = 200
-const room_for_talk = 1000
-const missed_notice: Text = "You've fallen behind, and missed some talk.\n"
 
 // The longest remark is 820 bytes, so the hall's limit leaves time for all other news at 2,000
 // bytes a second.
@@ -16,24 +14,6 @@ pub table TalkRefusal | advice: Str {
 }
 
 pub type Words = Text where is_printable(it, max_words_length)
-
-// A line of talk in an outbox. It comes after the first `at` bytes of that outbox's text.
-pub data Remark { line: Frozen<Text>, at: Size }
-
-// This guest has been told the line, after all else, unless they're so far behind that they miss
-// it. Nothing else about them has changed.
-spec fn has_heard(before: Guest, after: Guest, line: Str) -> Bool {
-  (was, now) = (before.outbox, after.outbox)
-  count = was.talk.size()
-  if was.is_last or count > 1000 { return identical(after, before) }
-  identical(after, Guest { ..before, outbox: Outbox { ..was, talk: now.talk } })
-    and now.talk.get(count) is some(remark)
-    and remark.line.value == (if count < 1000 { line } else { missed_notice })
-    and remark.at == was.text.size
-    and every number: Size {
-      number == count or identical(now.talk.get(number), was.talk.get(number))
-    }
-}
 
 // Passes a guest's words on to everyone else, and returns the reply.
 pub fn Hall.say(edit self, edit tx: Tx, name: Str, words: Words, now: MonotonicTime) -> Text {
@@ -84,33 +64,4 @@ pub fn Hall.say(edit self, edit tx: Tx, name: Str, words: Words, now: MonotonicT
   _ = @guests.at_to_edit(name).remarks_made.try_take(guest_talk_limit, now)
   _ = @remarks_made.try_take(hall_talk_limit, now)
   "You say: {words}"
-}
-
-// Talk never counts toward falling behind, or one guest could drive the others out by talking
-// faster than they can read. A guest who has no room for more misses it, and is told so once.
-fn Hall.tell_of_talk(edit self, edit tx: Tx, name: Str, line: Frozen<Text>) {
-  claim has_heard((old @guests).at(name), @guests.at(name), line.value)
-  claim every other: Text {
-    other == name or identical(@guests.get(other), (old @guests).get(other))
-  }
-
-  edit outbox = @guests.at_to_edit(name).outbox
-  count = outbox.talk.size()
-  if outbox.is_last or count > room_for_talk { return }
-  told = if count < room_for_talk { line } else { Frozen.of(missed_notice) }
-  outbox.talk.put(count, Remark { line: told, at: outbox.text.size })
-  tx.wake_all(news_for(name))
-}
-
-// Visits the talk and the rest of the text, in the order that they happened.
-pub fn Outbox.each_piece<E>(self, visit: fn(Str) fails E) {
-  var done = 0
-  for number in 0..@talk.size() {
-    remark = @talk.at(number)
-    visit(@text.value[done..remark.at])
-    visit(remark.line.value)
-    done = remark.at
-  }
-
-  visit(@text.value[done..])
 }
