@@ -195,21 +195,20 @@ fn Hall.take_news_of_asks(edit self) -> List<Text> {
   told
 }
 
-type Friend = ann | bob | cat | dan | eve
 type Dozen = Int where 0 <= it <= 12
 
 type Action =
-  | ask(Friend, Friend, Role)
-  | ask_anyone(Friend)
-  | yes(Friend, Friend)
-  | no(Friend, Friend)
-  | join(Friend)
-  | sit(Friend)
-  | go_home(Friend)
+  | ask(Player, Player, Role)
+  | ask_anyone(Player)
+  | yes(Player, Player)
+  | no(Player, Player)
+  | join(Player)
+  | sit(Player)
+  | go_home(Player)
   | change_lines
   | wait(seconds: Dozen)
 
-fn Action.actor(self) -> Friend? {
+fn Action.actor(self) -> Player? {
   match self {
     :ask(me, _, _) | :yes(me, _) | :no(me, _) => me
     :ask_anyone(me) | :join(me) | :sit(me) | :go_home(me) => me
