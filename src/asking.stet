@@ -4,30 +4,6 @@ part of hall
 const lapse_notice = "Your ask has lapsed."
 const ask_limit = WindowLimit { n: 10, per: 10s }  // This is on the guest who is asked.
 
-// Why an ask or an answer to one is refused. If several apply, the first is given.
-pub type Refusal =
-  | not_here(Text)
-  | yourself
-  | not_asked_by(Text)
-  | you_are_promised
-  | promised(Text)
-  | partners_already
-  | asked_already(Text)
-  | too_many_asks(Text)
-
-pub fn Refusal.explain(self) -> Text {
-  match self {
-    :not_here(name) => "{name} isn't here."
-    :yourself => "You can't partner yourself."
-    :not_asked_by(name) => "{name} hasn't asked you."
-    :you_are_promised => "You're promised already."
-    :promised(name) => "{name} is promised already."
-    :partners_already => "You're partners already."
-    :asked_already(name) => "You've asked {name} already this time through."
-    :too_many_asks(name) => "{name} has had too many asks. Try again in a moment."
-  }
-}
-
 spec fn is_open_to(ask: Ask, name: Str) -> Bool {
   ask.from != name and (ask.to is none or ask.to == name)
 }

@@ -3,10 +3,9 @@ import shared_state
 import ./compose { Mistake }
 import ./dance { Draft }
 import ./figure { Step }
-import ./hall {
-  Hall, Refusal, Shared, TalkRefusal, Words, answer_call, change_hall, max_words_length,
-}
+import ./hall { Hall, Shared, Words, answer_call, change_hall, max_words_length }
 import ./lines { Role }
+import ./refusal { Refusal }
 import ./view
 
 pub const max_name_size = 12
@@ -85,7 +84,6 @@ pub fn Session.run(edit self, line: Str) -> Reply {
     match problem {
       Mistake(mistake) => mistake.advice
       Refusal(refusal) => refusal.explain()
-      TalkRefusal(refusal) => refusal.advice
     }
   })
 }
@@ -155,13 +153,7 @@ fn Session.revise(edit self, revision: fn(edit Draft) fails Mistake) -> Text {
 
 fn submit(draft: Draft) -> Text {
   accepted = dance.accept(draft) catch flaw { return "Not accepted: {flaw.explain()}." }
-  ahead = change_hall((hall, tx) => hall.request(edit tx, accepted)) catch refusal {
-    return match refusal {
-      :one_at_a_time => "You have a dance coming up already. Try again once it has begun."
-      :full => "The band has too many new dances to learn. Try again after the next one."
-    }
-  }
-
+  ahead = change_hall((hall, tx) => hall.request(edit tx, accepted))
   if ahead == 0 { return "Accepted! Yours is the next dance." }
   "Accepted! The band has {ahead.with_noun("new dance", "new dances")} to play before yours."
 }

@@ -14,6 +14,7 @@ import ./floor { Floor, Promise, has_started_again, is_one_beat_on, keeps_places
 import ./lines { Lines, Role }
 import ./printable { is_printable }
 import ./programme { Programme }
+import ./refusal { Refusal }
 import ./view
 
 part asking, calling, outbox, talking

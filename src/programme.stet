@@ -2,6 +2,7 @@
 // are none, the band goes round its book, which each new dance joins after its first outing.
 import ./dance { Dance, Draft, Tune }
 import ./figure
+import ./refusal { Refusal }
 
 pub const max_requests = 20
 const max_book_size = 20
@@ -118,17 +119,15 @@ pub fn Programme.new() -> Programme {
   Programme { playing, book }
 }
 
-pub type Refusal = one_at_a_time | full
-
 // Adds a dance to the requests, and returns how many are ahead of it.
 pub fn Programme.request(edit self, take dance: Dance) -> Int {
   require not is_by_the_band(dance)
 
   if @requests.any(other => other.card.composer == dance.card.composer) {
-    fail Refusal.one_at_a_time
+    fail Refusal.one_dance_at_a_time
   }
 
-  if @requests.size >= max_requests { fail Refusal.full }
+  if @requests.size >= max_requests { fail Refusal.too_many_dances }
   @requests.push(Frozen.of(dance))
   @requests.size - 1
 }

@@ -30,7 +30,7 @@ test "requests come next, in order and twice each, and then stay in the book" {
 test "a composer has one request at a time, and a revised dance replaces the old one" {
   var programme = Programme()
   _ = programme.request(composed("A", "Ann"))
-  expect programme.request(composed("B", "Ann")) fails :one_at_a_time
+  expect programme.request(composed("B", "Ann")) fails :one_dance_at_a_time
   programme.move_on()
   _ = programme.request(composed("A", "Ann"))
   _ = programme.next_titles(4)
@@ -41,7 +41,7 @@ test "the requests and the book are both bounded" {
   var programme = Programme()
   for batch in 0..3 {
     for at in 0..max_requests { _ = programme.request(composed("{batch}", "P{at}")) }
-    expect programme.request(composed("More", "Ann")) fails :full
+    expect programme.request(composed("More", "Ann")) fails :too_many_dances
     _ = programme.next_titles(2 * max_requests)
     expect programme.book.size == max_book_size
   }

@@ -8,11 +8,6 @@ pub const max_words_length = 200
 const guest_talk_limit = WindowLimit { n: 5, per: 10s }
 const hall_talk_limit = WindowLimit { n: 20, per: 10s }
 
-pub table TalkRefusal | advice: Str {
-  too_fast            | "You're talking too fast. Try again in a moment."
-  too_noisy           | "The hall is too noisy. Try again in a moment."
-}
-
 pub type Words = Text where is_printable(it, max_words_length)
 
 // Passes a guest's words on to everyone else, and returns the reply.
@@ -40,11 +35,9 @@ pub fn Hall.say(edit self, edit tx: Tx, name: Str, words: Words, now: MonotonicT
 
   claim identical(self, Hall { ..old self, guests: @guests, remarks_made: @remarks_made })
 
-  if @guests.at(name).remarks_made.remaining(guest_talk_limit, now) == 0 {
-    fail TalkRefusal.too_fast
-  }
+  if @guests.at(name).remarks_made.remaining(guest_talk_limit, now) == 0 { fail Refusal.too_fast }
 
-  if @remarks_made.remaining(hall_talk_limit, now) == 0 { fail TalkRefusal.too_noisy }
+  if @remarks_made.remaining(hall_talk_limit, now) == 0 { fail Refusal.too_noisy }
 
   line = Frozen.of("{name} says: {words}\n")
   names = Set.of(@guest_names())  // With a Set, the proof knows that nobody is told twice.
