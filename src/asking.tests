@@ -239,7 +239,7 @@ fn compare_with_model(actions: [Action]) {
       :no(_, them) => expect first_line(() => hall.say_no(edit tx, me, them.name))
         == model.address(me, "no", them.name)
       :join(_) => {
-        _ = hall.join(me)
+        _ = hall.join(me) catch :joined_already {}
         if model.couple_of(me) is none { model.waiting.push_unique(me) }
       }
       :sit(_) => {

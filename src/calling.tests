@@ -39,7 +39,7 @@ test "those who do as they're told always score, whoever comes and goes" (events
       }
       :join(player) => {
         expect hall.enter(player.name) == not listeners.has(player.name)
-        _ = hall.join(player.name)
+        _ = hall.join(player.name) catch :joined_already {}
         listeners.get_or_insert(player.name, Listener {}).has_joined = true
       }
       :sit(player) => if listeners.has(player.name) {

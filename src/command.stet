@@ -1,6 +1,6 @@
 // Carries out the lines that a guest types.
 import shared_state
-import ./compose { Mistake }
+import ./compose
 import ./dance { Draft }
 import ./figure { Step }
 import ./hall { Hall, Shared, Words, answer_call, change_hall, max_words_length }
@@ -68,6 +68,10 @@ pub fn Session.run(edit self, line: Str) -> Reply {
       and Hall.request never called
   }
 
+  @try_to_run(line) catch refusal { :text(refusal.explain()) }
+}
+
+fn Session.try_to_run(edit self, line: Str) -> Reply fails Refusal {
   (first, others) = line.trim().cut(' ')
   word = first.lower_ascii()
   rest = (others else "").trim()
@@ -75,17 +79,10 @@ pub fn Session.run(edit self, line: Str) -> Reply {
 
   // This is most likely talk without its `say`, and carrying it out could cost the guest dearly.
   if others is not none and word is "quit" | "sit" | "join" | "submit" {
-    return :text("Type {word} by itself, or say WORDS to talk.")
+    fail Refusal.not_by_itself(word)
   }
 
-  if word == "quit" { return :goodbye }
-
-  :text(@carry_out(word, rest) catch problem {
-    match problem {
-      Mistake(mistake) => mistake.advice
-      Refusal(refusal) => refusal.explain()
-    }
-  })
+  if word == "quit" { :goodbye } else { :text(@carry_out(word, rest)) }
 }
 
 fn Session.carry_out(edit self, word: Str, rest: Str) -> Text {
@@ -100,20 +97,23 @@ fn Session.carry_out(edit self, word: Str, rest: Str) -> Text {
     "sit" => change_hall((hall, tx) => hall.sit(edit tx, name))
     "ask" if rest.is_empty() => change_hall((hall, tx) => hall.ask_anyone(edit tx, name))
     "ask" => {
-      (other, role) = parse_ask(rest) else return "Type ask NAME, ask NAME as robin, or just ask."
+      (other, role) =
+        parse_ask(rest) else fail Refusal.malformed("ask NAME, ask NAME as robin, or just ask")
       change_hall((hall, tx) => hall.ask(edit tx, name, other, role, Clock.monotonic()))
     }
     "yes" => {
-      asker = parse_name(rest) else return "Type yes NAME, to dance with someone who has asked you."
+      asker = parse_name(rest)
+        else fail Refusal.malformed("yes NAME, to dance with someone who has asked you")
       change_hall((hall, tx) => hall.say_yes(edit tx, name, asker))
     }
     "no" => {
-      asker = parse_name(rest) else return "Type no NAME, to turn down someone who has asked you."
+      asker = parse_name(rest)
+        else fail Refusal.malformed("no NAME, to turn down someone who has asked you")
       change_hall((hall, tx) => hall.say_no(edit tx, name, asker))
     }
     "say" => {
       words = Words.of(rest)
-        else return "Type say WORDS, with up to {max_words_length} printable characters."
+        else fail Refusal.malformed("say WORDS, with up to {max_words_length} printable characters")
       change_hall((hall, tx) => hall.say(edit tx, name, words, Clock.monotonic()))
     }
     "scores" => shared_state.read(Shared, hall => hall.describe_scores(name))
@@ -136,15 +136,13 @@ fn Session.carry_out(edit self, word: Str, rest: Str) -> Text {
     "chart" if rest.is_empty() => compose.chart_of_draft(@current_draft())
     "chart" => compose.chart_of_figure(@current_draft(), rest)
     "submit" => submit(@current_draft())
-    else => "I didn't catch that. Try help."
+    else => fail Refusal.unknown_command
   }
 }
 
-fn Session.current_draft(self) -> Draft {
-  @draft else fail Mistake { advice: "Start with compose TUNE TITLE, as in: compose reel Flings" }
-}
+fn Session.current_draft(self) -> Draft { @draft else fail Refusal.no_draft }
 
-fn Session.revise(edit self, revision: fn(edit Draft) fails Mistake) -> Text {
+fn Session.revise(edit self, revision: fn(edit Draft) fails Refusal) -> Text {
   var draft = @current_draft()
   revision(edit draft)
   @draft = draft
@@ -152,7 +150,7 @@ fn Session.revise(edit self, revision: fn(edit Draft) fails Mistake) -> Text {
 }
 
 fn submit(draft: Draft) -> Text {
-  accepted = dance.accept(draft) catch flaw { return "Not accepted: {flaw.explain()}." }
+  accepted = dance.accept(draft) catch flaw { fail Refusal.flawed(flaw) }
   ahead = change_hall((hall, tx) => hall.request(edit tx, accepted))
   if ahead == 0 { return "Accepted! Yours is the next dance." }
   "Accepted! The band has {ahead.with_noun("new dance", "new dances")} to play before yours."

@@ -4,27 +4,18 @@ import ./chart { Panel }
 import ./dance { Draft, Tune, find_flaw }
 import ./figure { Figure, beats_per_bar }
 import ./printable { is_printable }
+import ./refusal { Refusal }
 import ./tangle { find_tangle }
 import ./trace { Frame }
 
 const max_title_length = 40
 
-// What to tell a composer whose command changed nothing.
-pub data Mistake { advice: Text }
-
-fn mistake(advice: Str) -> Mistake { Mistake { advice } }
-
 // Starts a draft from words such as "reel Mairi's Wedding".
 pub fn begin(composer: Str, words: Str) -> Draft {
   (tune_name, rest) = words.cut(' ')
-  tunes = Tune.all.map(each => "{each.name} ({each.bars} bars)").join(", ")
-  tune = Tune.from_name(tune_name.lower_ascii())
-    else fail mistake("Type compose TUNE TITLE. The tunes are {tunes}.")
-
+  tune = Tune.from_name(tune_name.lower_ascii()) else fail Refusal.bad_tune
   title = (rest else "").trim()
-  if not is_printable(title, max_title_length) {
-    fail mistake("It needs a title, of up to {max_title_length} printable characters.")
-  }
+  if not is_printable(title, max_title_length) { fail Refusal.bad_title(max_title_length) }
 
   Draft { title, composer, tune }
 }
@@ -49,29 +40,21 @@ pub fn drop(edit draft: Draft, number: Str) {
 
 fn rewrite(edit draft: Draft, take figures: List<Figure>) {
   revised = Draft { ..draft, figures }
-  if revised.bars() > draft.tune.bars {
-    fail mistake("That would make {revised.bars()} bars, and the tune has only {draft.tune.bars}.")
-  }
+  if revised.bars() > draft.tune.bars { fail Refusal.too_many_bars(revised.bars(), draft.tune) }
 
   draft = revised
 }
 
 fn read_figures(notation: Str) -> List<Figure> {
-  figures = figure.parse_figures(notation) catch e {
-    fail mistake(match e {
-      :unknown(text) => "I don't know the figure \"{text}\". Type figures for a list."
-      :no_hands_to_keep(step) => "A {step.name} takes no hands, so there are none to keep."
-    })
-  }
-
-  if figures.is_empty() { fail mistake("Which figure? Type figures for a list.") }
+  figures = figure.parse_figures(notation) catch bad { fail Refusal.bad_figure(bad) }
+  if figures.is_empty() { fail Refusal.no_figure_given }
   figures
 }
 
 fn figure_index(draft: Draft, number: Str) -> Int {
-  if draft.figures.is_empty() { fail mistake("Your draft has no figures yet.") }
+  if draft.figures.is_empty() { fail Refusal.draft_is_empty }
   if number.to_int() is some(n) and 1 <= n <= draft.figures.size { return n - 1 }
-  fail mistake("Give a figure's number, from 1 to {draft.figures.size}.")
+  fail Refusal.bad_figure_number(draft.figures.size)
 }
 
 // Says how much of the tune is filled, where that leaves the dancers, and what to do next.

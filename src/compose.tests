@@ -9,9 +9,10 @@ fn Draft.notation(self) -> Text { @figures.map(figure => figure.notation()).join
 test "a draft needs a tune and a title that is safe to show" {
   expect begin("Ann", "Reel  Màiri's Wedding")
     == Draft { title: "Màiri's Wedding", composer: "Ann", tune: :reel }
-  words = each("", "polka X", "jig", "jig a\u{1b}[2J", "jig a\rb", "jig a\u{202e}b", "jig a\u{9b}b")
-  expect begin("Ann", words) fails Mistake { .. }
-  expect begin("Ann", "jig {"x".repeat(41)}") fails Mistake { .. }
+  expect begin("Ann", each("", "polka X")) fails :bad_tune
+  words = each("jig", "jig a\u{1b}[2J", "jig a\rb", "jig a\u{202e}b", "jig a\u{9b}b")
+  expect begin("Ann", words) fails :bad_title(40)
+  expect begin("Ann", "jig {"x".repeat(41)}") fails :bad_title(40)
 }
 
 test "figures can be added, changed and dropped" {
@@ -25,15 +26,13 @@ test "figures can be added, changed and dropped" {
 test "a mistake leaves the draft as it was" {
   var draft = drafted("circle left; circle right; ones cast; ones set")
   before = copy draft
-  expect add(
-    edit draft,
-    each("", "twos set; jump", "twos set keep", "twos set; twos set"),
-  ) fails Mistake { .. }
-  expect change(
-    edit draft,
-    each("0 ones set", "5 ones set", "1", "4 ones cast; ones set"),
-  ) fails Mistake { .. }
-  expect drop(edit draft, "-1") fails Mistake { .. }
+  expect add(edit draft, "") fails :no_figure_given
+  expect add(edit draft, each("twos set; jump", "twos set keep")) fails :bad_figure(_)
+  expect add(edit draft, "twos set; twos set") fails :too_many_bars(18, :march)
+  expect change(edit draft, each("0 ones set", "5 ones set")) fails :bad_figure_number(4)
+  expect change(edit draft, "1") fails :no_figure_given
+  expect change(edit draft, "4 ones cast; ones set") fails :too_many_bars(18, :march)
+  expect drop(edit draft, "-1") fails :bad_figure_number(4)
   expect draft == before
 }
 

@@ -174,7 +174,7 @@ pub fn Hall.join(edit self, name: Str) -> Text {
   claim @floor.waiting
     == old @floor.waiting + if (old @floor).part_of(name) is :watching { [name] } else { [] }
 
-  @join_if_sitting(name) else "You've joined already."
+  @join_if_sitting(name) else fail Refusal.joined_already
 }
 
 // Returns what to tell this guest, or none if they were on the floor already.

@@ -1,8 +1,15 @@
 // Why a guest's command isn't carried out. Any code that refuses one fails with a Refusal, having
 // changed nothing, and `Session.run` makes that the reply. A new reason needs a case and its words.
+import ./dance { Flaw, Tune }
+import ./figure { BadFigure }
 
 pub type Refusal =
-  // Asks and the answers to them
+  // Any command
+  | unknown_command
+  | not_by_itself(word: Text)
+  | malformed(usage: Text)
+  // Joining, asks and the answers to them
+  | joined_already
   | not_here(Text)
   | yourself
   | not_asked_by(Text)
@@ -14,12 +21,27 @@ pub type Refusal =
   // Talk
   | too_fast
   | too_noisy
+  // Drafts
+  | no_draft
+  | bad_tune
+  | bad_title(max_length: Int)
+  | no_figure_given
+  | bad_figure(BadFigure)
+  | draft_is_empty
+  | bad_figure_number(last: Int)
+  | too_many_bars(bars: Int, tune: Tune)
   // Submitting a dance
+  | flawed(Flaw)
   | one_dance_at_a_time
   | too_many_dances
 
 pub fn Refusal.explain(self) -> Text {
   match self {
+    :unknown_command => "I didn't catch that. Try help."
+    :not_by_itself(word) => "Type {word} by itself, or say WORDS to talk."
+    :malformed(usage) => "Type {usage}."
+
+    :joined_already => "You've joined already."
     :not_here(name) => "{name} isn't here."
     :yourself => "You can't partner yourself."
     :not_asked_by(name) => "{name} hasn't asked you."
@@ -32,6 +54,21 @@ pub fn Refusal.explain(self) -> Text {
     :too_fast => "You're talking too fast. Try again in a moment."
     :too_noisy => "The hall is too noisy. Try again in a moment."
 
+    :no_draft => "Start with compose TUNE TITLE, as in: compose reel Flings"
+    :bad_tune => {
+      tunes = Tune.all.map(tune => "{tune.name} ({tune.bars} bars)").join(", ")
+      "Type compose TUNE TITLE. The tunes are {tunes}."
+    }
+    :bad_title(max_length) => "It needs a title, of up to {max_length} printable characters."
+    :no_figure_given => "Which figure? Type figures for a list."
+    :bad_figure(:unknown(text)) => "I don't know the figure \"{text}\". Type figures for a list."
+    :bad_figure(:no_hands_to_keep(step)) =>
+      "A {step.name} takes no hands, so there are none to keep."
+    :draft_is_empty => "Your draft has no figures yet."
+    :bad_figure_number(last) => "Give a figure's number, from 1 to {last}."
+    :too_many_bars(bars, tune) => "That would make {bars} bars, and the tune has only {tune.bars}."
+
+    :flawed(flaw) => "Not accepted: {flaw.explain()}."
     :one_dance_at_a_time => "You have a dance coming up already. Try again once it has begun."
     :too_many_dances => "The band has too many new dances to learn. Try again after the next one."
   }
