@@ -224,41 +224,77 @@ fn Lines.admit(edit self, newcomers: [Text]) {
   claim brings_in_at_ends(old self, self)
   claim pairs_up(self, newcomers)
 
-  var rest = newcomers
-  for end in [0, @couples.size - 1] {
-    invariant rest.is_prefix_of(newcomers) and rest.size / 2 == newcomers.size / 2
-    invariant brings_in_at_ends(old self, self)
-    invariant every name: Text {
-      places_of(@couples, name) + rest.count_of(name)
-        == places_of(old @couples, name) + newcomers.count_of(name)
-    }
+  unseated = @partner_odd_newcomer(newcomers)
+  prove seats_just(old self, self, newcomers[unseated.size..])
+  prove brings_in_at_ends(old self, self)
+  for_the_foot = @admit_at_head(unseated)
+  prove seats_just(old self, self, newcomers[for_the_foot.size..])
+  prove brings_in_at_ends(old self, self)
+  @admit_at_foot(for_the_foot)
+}
 
-    if rest.size % 2 == 1 and @offer_partner(end, rest[rest.size - 1]) {
-      rest = rest[..rest.size - 1]
-    }
+// If the last newcomer has nobody to pair up with, they may partner a lone player at either end.
+// Returns those who have yet to come in.
+fn Lines.partner_odd_newcomer(edit self, newcomers: [Text]) -> [Text] {
+  proved require @leavers.is_empty()
+  claim result.is_prefix_of(newcomers) and seats_just(old self, self, newcomers[result.size..])
+
+  if newcomers.size % 2 == 0 { return newcomers }
+  odd_one = newcomers[newcomers.size - 1]
+  is_seated = @offer_partner(0, odd_one) or @offer_partner(@couples.size - 1, odd_one)
+  if is_seated { newcomers[..newcomers.size - 1] } else { newcomers }
+}
+
+// Gives a newcomer a stand-in's place in this couple, if that's beside a player who's about to
+// dance.
+fn Lines.offer_partner(edit self, at: Int, name: Str) -> Bool {
+  proved require @leavers.is_empty()
+
+  if @neighbors_of(at) is none { return false }
+  edit couple = @couples[at]
+  match (couple.lark is none, couple.robin is none) {
+    (true, false) => couple.lark = name
+    (false, true) => couple.robin = name
+    else => return false
   }
 
-  if @is_head_out and not rest.is_empty() {
-    last_pair = (rest.size - 1) / 2 * 2
-    @couples.insert(0, @new_couple(rest[last_pair..]))
-    @is_head_out = false
-    rest = rest[..last_pair]
-  }
+  true
+}
 
-  if rest.is_empty() { return }
+// A couple who would stand out at the head get the last pair of newcomers to dance with. Any pair
+// would do, but only the last can be a lone newcomer, so taking it leaves whole pairs for the foot.
+// Returns those who have yet to come in.
+fn Lines.admit_at_head(edit self, newcomers: [Text]) -> [Text] {
+  proved require @leavers.is_empty()
+  claim result.is_prefix_of(newcomers) and seats_just(old self, self, newcomers[result.size..])
+
+  if not @is_head_out or newcomers.is_empty() { return newcomers }
+
+  // Each pair starts at an even position, so this rounds the last newcomer's down to one.
+  last_pair = (newcomers.size - 1) / 2 * 2
+  @couples.insert(0, @new_couple(newcomers[last_pair..]))
+  @is_head_out = false
+  newcomers[..last_pair]
+}
+
+// The pairs come in at the foot, in order, and leave no couple standing out there.
+fn Lines.admit_at_foot(edit self, newcomers: [Text]) {
+  proved require @leavers.is_empty() and (newcomers.is_empty() or not @is_head_out)
+  claim only_adds_at_ends(old self, self) and (old @couples).is_prefix_of(@couples)
+  claim seats_just(old self, self, newcomers) and pairs_up(self, newcomers)
+  claim newcomers.is_empty() or @couples.size % 2 == 0
+
+  if newcomers.is_empty() { return }
 
   // If a stand-in couple has to make up the sets, it goes first, so that the last of the newcomers
   // are at the very foot, with the whole hall ahead of them.
   is_foot_out = @neighbors_of(@couples.size - 1) is none
-  if is_foot_out == (rest.size.ceil_div(2) % 2 == 0) { @couples.push(@new_couple([])) }
+  if is_foot_out == (newcomers.size.ceil_div(2) % 2 == 0) { @couples.push(@new_couple([])) }
+  var rest = newcomers
   while not rest.is_empty() {
-    invariant only_adds_at_ends(old self, self)
+    invariant only_adds_at_ends(old self, self) and (old @couples).is_prefix_of(@couples)
     invariant pairs_up_but(self, newcomers, rest)
     invariant not @is_head_out and (@couples.size + rest.size.ceil_div(2)) % 2 == 0
-    invariant every at, couple in @couples {
-      if has_newcomer(old self, couple) { is_at_an_end(old self, self, at) }
-    }
-
     invariant every name: Text {
       places_of(@couples, name) + rest.count_of(name)
         == places_of(old @couples, name) + newcomers.count_of(name)
@@ -292,22 +328,6 @@ fn Lines.readmit(edit self, returning: [Text]) {
     @couples.push(@new_couple(pair))
     rest = rest[pair.size..]
   }
-}
-
-// Gives a newcomer a stand-in's place in this couple, if that's beside a player who's about to
-// dance.
-fn Lines.offer_partner(edit self, at: Int, name: Str) -> Bool {
-  proved require @leavers.is_empty()
-
-  if @neighbors_of(at) is none { return false }
-  edit couple = @couples[at]
-  match (couple.lark is none, couple.robin is none) {
-    (true, false) => couple.lark = name
-    (false, true) => couple.robin = name
-    else => return false
-  }
-
-  true
 }
 
 fn Lines.new_couple(edit self, names: [Text]) -> Couple {
