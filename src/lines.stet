@@ -173,11 +173,14 @@ fn split_off_leavers(newcomers: [Text], leavers: [Text]) -> (List<Text>, List<Te
 // Records what the dance has done, and forms the new sets.
 fn Lines.progress(edit self) {
   claim @couples.size == old @couples.size and @next_id == old @next_id
-  claim has_new_neighbors(old self, self) and keeps_players(old self, self)
+  claim keeps_players(old self, self)
   claim seats_just(old self, self, [])
   claim every at, couple in @couples { couple == (old @couples)[changed_with(old self, at)] }
 
-  // No couple is in a set with the couple that it has just danced with.
+  // No couple is in a set with the couple that it has just danced with. The first claim follows
+  // couples by id, which is what `move_on` uses, since its later steps shift their positions. The
+  // second goes by position alone, so it still checks the rule if `has_new_neighbors` has a slip.
+  claim has_new_neighbors(old self, self)
   claim every at in 0..@couples.size {
     if @neighbors_of(at) is some(next) {
       (old self).neighbors_of(changed_with(old self, at)) != changed_with(old self, next)
