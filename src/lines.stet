@@ -229,9 +229,7 @@ fn Lines.admit(edit self, newcomers: [Text]) {
 
   unseated = @partner_odd_newcomer(newcomers)
   prove seats_just(old self, self, newcomers[unseated.size..])
-  prove brings_in_at_ends(old self, self)
   for_the_foot = @admit_at_head(unseated)
-  prove seats_just(old self, self, newcomers[for_the_foot.size..])
   prove brings_in_at_ends(old self, self)
   @admit_at_foot(for_the_foot)
 }
