@@ -1,43 +1,61 @@
 # The Endless Ceilidh
 
-A Scottish social dance that never stops, served over TCP to any line-by-line client. Two long
-lines of couples dance in sets of four, and each time through the tune carries them to new
-neighbors. You can dance, by answering the calls on the beat, or compose what's danced next.
+This is a server for a Scottish social dance that never stops. Guests connect over TCP with any
+line-by-line client. They can dance, by answering calls on the beat, or compose what's danced next.
+
+## Starting it
 
     stet build
     tmp/main --listen 127.0.0.1:7000
 
-Then connect with `nc 127.0.0.1 7000`, give a name, and type `help`. For a slower band, add
-`--tempo 70`, which is a percentage from 25 to 400. There are no accounts, and nothing is saved.
+In another terminal, connect with `nc 127.0.0.1 7000` and give a name. The server lists its
+commands, and `help` lists them again. There are no accounts, and nothing is saved. For a slower
+band, start the server with `--tempo 70`. That's a percentage of the usual speed, from 25 to 400.
+
+## How the dance goes
+Each couple has two roles, the **lark** and the **robin**. The larks stand in one long line, facing
+their partners in the other. Stand-ins, whose names are in parentheses, fill any empty places.
+
+Two couples dance together as a **set**, and each is the other's **neighbors**. The couple nearer
+the band are the **ones**, and the other couple are the **twos**. So L1 is the lark of the ones, and
+R2 is the robin of the twos.
+
+A dance is a list of **figures**, such as a circle or a swing, and dancing it once, from the start
+of its tune to the end, is a **time through**. That leaves the two couples in each other's places.
+Then the lines change: the ones go on down the hall and the twos go up, to make new sets. A couple
+who reach an end stand out for one time through, and then come back the other way, so that ones
+become twos and twos become ones.
 
 ## Dancing
-Type `join`. You come in at an end of the lines when the tune next starts, and can practice till
-then. Each figure is called and counted in. If it's for you, send its key on NOW.
+Type `join`. You come in at an end of the lines when they next change, and can practice till then.
+Each figure is called and counted in. If it's for you, send the key in its brackets on NOW. Here Ann
+has joined as soon as the server started. About half a minute later she comes in, and types `o`:
 
+    == "Come Away In", a 16-bar march by the band ==
+    Your set: L1 Ann   R1 (Lachlan)   L2 (Isla)   R2 (Fergus)
     You're L1, lark of the ones. Dance for: partners, neighbors, ones, larks, firsts.
-    >> partners swing  [s]
+    Type ask to find a partner.
+    >> circle left 4 keep  [o]
        2
        1
        NOW
-    s
+    o
     On the beat! +3 (score 3, 1 in a row)
 
-Listen for who is called: ones become twos when they reach the end of the hall and turn back.
-`hall` draws the lines, `floor` draws your set on this beat, and `card` lists the figures. When you
-`sit` or hang up, a stand-in takes your place. Stand-ins have their names in parentheses.
+A circle or a wheel is for everyone. Any other call is for you if it begins with one of the words
+after "Dance for". Type `hall` to see the lines, `floor` to see your set on this beat, and `card` to
+list the figures. When you `sit`, `quit` or hang up, a stand-in takes your place.
 
 ## Choosing a partner
-Type `ask Bob`, or `ask Bob as robin` if you'd rather not be the lark. He answers `yes Ann` or
-`no Ann`. `ask` alone takes whoever has been looking longest, other than your partner, or else lists
-you in `hall` as looking, so that anyone can say yes. An ask lapses as the lines change for the
-second time, and you can ask each guest once in a time through.
-
-A guest may be asked by name 10 times in any 10 seconds, by the clock. So a few guests can use up
-someone's asks, and others then have to try again in a moment. That never stops a yes.
+Suppose that you're Ann, and Bob is here too. Type `ask Bob`, or `ask Bob as robin` if you'd rather
+not be the lark. He answers `yes Ann` or `no Ann`. Typing `ask` alone takes whoever has been looking
+longest, other than your partner, or else lists you in `hall` as looking, so that anyone can say
+yes. An ask lapses as the lines change for the second time, and you can ask each guest once in a
+time through.
 
 A yes is a promise, and whichever of you was sitting joins. You finish this time through where you
-are, and then come in together at an end, with your points and your runs. If either of you sits or
-hangs up first, it's off.
+are, and then come in together at an end, with your points and your runs of right answers. If either
+of you sits or goes home first, it's off.
 
 ## Talking
 Type `say Anyone for a reel?`, and every other guest is told "Ann says: Anyone for a reel?", whether
@@ -45,12 +63,10 @@ they're dancing or not. You can say up to 200 printable characters at a time. No
 those who come later. A sentence that begins with `quit`, `sit`, `join` or `submit` does nothing, in
 case you've only forgotten the `say`.
 
-In any 10 seconds by the clock, whatever the tempo, you may make 5 remarks, and the whole hall 20.
-So a few guests can use up the hall's talk, and the rest are then told to try again in a moment.
-
 ## Composing
-`figures` lists the figures and who can dance them. A march has 16 bars, and a reel, a jig or a
-strathspey has 32. This draft keeps hold of a hand that the next figure needs:
+Type `figures` to list the figures and who can dance them. A march has 16 bars, and a reel, a jig or
+a strathspey has 32. A figure that ends in `keep` holds its hands all through the next one. This
+draft keeps a hand that the next figure needs, so its chart shows a tangle:
 
     compose march The Knot
     add partners turn keep; neighbors turn
@@ -70,123 +86,79 @@ strathspey has 32. This draft keeps hold of a hand that the next figure needs:
   2. neighbors turn right: L1's right hand holds two others at once
 ```
 
-`!` marks tangled arms and `**` a collision. A figure is drawn on the first beat that tangles, and
-`chart 2` draws each beat of figure 2. Mend it, fill the tune, and the band will play it next:
+A `!` marks tangled arms, and `**` marks a collision. A figure is drawn on the first beat that
+tangles, and `chart 2` draws each beat of figure 2. Mend it and fill the tune, and the band will
+play it after any other new dances:
 
     change 1 partners turn
     add circle left; ones cast
     submit
 
-A hold from corner to corner can be kept too, as in `wheel right keep; wheel right`, so long as the
-next figure doesn't send that pair back to their corners. A dosido needs free hands.
+A hold from corner to corner can be kept too, as in `add wheel right keep; wheel right`, so long as
+the next figure doesn't send that pair back to their corners. A dosido needs free hands.
+
+Once it's been played, your dance joins the four house dances in the band's book, which the band
+goes round when it has nothing new. To revise your dance, submit another with the same title.
+
+## Limits
+- One guest can keep the band on their dance, by submitting it again each time that it begins. Other
+  new dances still get a turn, but nothing in the book does.
+- One guest can also fill the band's list of 20 new dances, by submitting under many names.
+- Whoever next has a name can replace the dances that were submitted under it.
+- Stand-ins can share a name, so it may look as if you have the same neighbor twice running.
+- A cast or a lead by `partners` or `neighbors` always tangles, although `figures` offers them.
+- In any 10 seconds by the clock, whatever the tempo, you may make 5 remarks, the whole hall may
+  make 20, and a guest may be asked by name 10 times. A few guests can use up the last two, and the
+  rest are then told to try again in a moment. That never stops a yes.
+- A guest who falls too far behind in reading is disconnected, which counts as going home. The
+  busiest hall sends about 1,850 bytes a second, so a slower reader can be outrun.
+- A long remark may wrap on your screen, where its second row could look like a call or like another
+  guest's talk.
 
 ## How sure it is
-The proofs are about what the server decides, and not about your connection. They don't say that a
-call reaches you in time, or that you stay connected. A guest who falls too far behind in reading is
-disconnected, and that counts as going home.
+The brief, SPEC.md, says that three things must hold, and each of them is **proved**:
+1. A dance is accepted only if it fills its tune exactly, and leaves each couple in the other's
+   starting place. The band can only play a dance that was accepted.
+2. On no beat of an accepted dance does a hand hold two others.
+3. No arrival or departure moves anyone. Only the band's beat does, and the lines only change once
+   the tune is over.
 
-**Only tested:** that other guests can't get you disconnected if you read 2,000 bytes a second.
-Generated crowds come and go, and type the longest of all that you can be told, at the fastest
-tempo. That comes to about 1,850 bytes a second, so a slower reader can still be outrun. It's also
-only tested that, once you have a name, a line of over 1,024 bytes gets one reply and does nothing
-else.
+The first two are proved of the server's trace of where everyone stands and whose hands they hold.
+That the trace does what `figures` describes is **only tested**, for each figure from each of the 24
+ways to stand, and on generated dances.
 
-### Dances
-Each dance is checked as it's submitted, by making a trace of where everyone stands and whose hands
-they hold on each beat. The check is **proved** to accept it if these all hold, and to refuse it
-otherwise:
-- Its figures fill the tune exactly.
-- On every beat of its trace, no hand holds two others, no two dancers share a spot, joined
-  hands are within 5 spots, and nobody who is named for a dosido holds a hand during it.
-- Its trace ends with each couple in the other's starting place, and all hands free.
+These are **proved** as well:
+- **Dances.** In an accepted dance's trace, nobody collides, joined hands are within reach, nobody
+  holds a hand in their dosido, and all hands end free. A dance that keeps all these rules passes
+  the check, and a tangle that the check names is really in the trace.
+- **The lines.** No two players are neighbors twice running, and no couple stands out twice running.
+  When the lines change, everyone who was waiting comes in at an end and dances at once. You have
+  one place at most, and keep your couple and your role until you sit, go home or keep a promise.
+- **Promises.** You're promised to one other guest at most, and only when one of you has taken up
+  the other's ask. A promise stands until one of you sits or goes home, or else until the lines
+  change, when you dance as partners in the roles that the asker chose.
+- **Calls.** Each figure has one call, which is open until its first beat is over. It scores once at
+  most, for the right step within a beat of the figure's start. While you're here, only your own
+  answers change your points, and they never lower them.
+- **Talk.** Unless it's refused, a remark is queued after your name for every other guest, apart
+  from one who is being disconnected or is 1,000 remarks behind. Its words hold no line break or
+  other ASCII control, and are never taken for an answer or another command that changes anything.
+- **Commands.** Nobody can join, sit, ask, answer or talk in your name. A `quit`, `sit`, `join` or
+  `submit` is only carried out when it's the whole line. An ask, a yes, a no or a remark that the
+  hall refuses changes nothing.
+- **The band.** Working out a beat always ends and never panics, short of running out of memory or
+  seating 2^63 couples. Each house dance, known by its title and composer, is always playing or in
+  the book. A dance only leaves the band for its revision, or because the book's 20 places are full.
 
-A tangle that the check names is really in the trace, and the band can only play a dance that has
-passed.
-
-**Only tested:** the trace itself. Each figure is tried from each of the 24 ways to stand, to see
-that it doesn't crash and has the places and hands that `figures` describes. Generated dances test
-that kept hands carry into the next figure, who stays in the middle to keep them, and that a chart
-marks all the tangled arms and no others. Who a figure names, and reading what a composer types, are
-tested on samples.
-
-### The lines
-**Proved:**
-- Only the band's beat moves anyone. An arrival adds to the waiting list, a departure puts a
-  stand-in in that player's place, and neither changes the beat or the dance. No command can play
-  a beat.
-- Nobody can sit, ask or answer for you. They can only put you on the floor by saying yes to your
-  own ask.
-- The lines only change on the beat after the tune's last. The couples then stand in the order that
-  the dance left them in, none has the neighbors that it just had, and none stands out twice
-  running, even when stand-ins go home and newcomers come in.
-- No two players who are neighbors as the tune ends are neighbors the next time. A player who has
-  just given up a place, to keep a promise or to join again under the same name, comes in opposite
-  stand-ins.
-- When the lines change, everyone who was waiting comes in at an end, and dances at once. Those who
-  aren't promised pair up in order.
-- A player keeps their couple and their role until they sit, go home or keep a promise, and nobody
-  has two places.
-
-**Only tested:** that the band lets each beat last its length, that hanging up sends that guest home
-and no other, that a dance ends on the very spots that the next begins from, who partners an odd
-newcomer, and that the lines shrink again.
-
-### Asks and promises
-**Proved:**
-- You're promised to one guest at most, and never to yourself.
-- A promise is only made when one guest takes up another's standing ask, which named them or was
-  open. The asker has the role that they asked for.
-- An ask is only made in its asker's name, and is gone once either guest goes home or is promised.
-- A promise stands until one of the two sits or goes home, or the lines change. If it stands then,
-  they dance at once, as partners in their roles, and it's over.
-- No ask or answer changes the lines, and one that the hall refuses changes nothing.
-
-**Only tested,** against a plain model: which asks and answers are refused, including the limit on
-asks, which open ask is taken, when an ask is replaced, withdrawn, turned down or lapses, that those
-who had a place come in at the foot, what everyone is told, and the rows in `hall`. Reading what a
-guest types, and that runs carry on, are tested on samples.
-
-### Talk
-**Proved:**
-- You only talk in your own name. Unless a limit refuses your remark, each other guest has one line
-  queued for them: your name, "says:" and your words. The words hold no line feed, carriage return,
-  escape or other ASCII control.
-- Only two kinds of guest miss that line: one who is being disconnected, and one who is 1,000 lines
-  of talk behind, who gets a notice that they've missed some.
-- Talk changes nothing else in the hall but your count of remarks and the hall's, and doesn't count
-  toward the 16 KB that a guest may fall behind in reading. A refused remark changes nothing at all.
-- A line that begins with the word `say` never answers a call, joins, sits, asks, says yes or no,
-  submits, quits or changes your draft.
-- The commands `quit`, `sit`, `join` and `submit` are only carried out when that word is the whole
-  line, apart from its case and outer spaces. Such a `quit` is always taken as a goodbye.
-
-**Only tested:** the two limits, against a plain model, which words are accepted, that they're the
-ones you typed, that Unicode's other controls are refused, that a name is only letters and digits,
-the replies, and that what's queued for a guest is sent whole and in order. Nothing stops a long
-line from wrapping on a guest's screen, where its second row could look like a call or like another
-guest's talk.
-
-### Calls
-**Proved:**
-- Each figure has one call, which asks each of its dancers for their step once.
-- It stays open for you until the figure's first beat is over, unless you answer, sit or go home.
-  An answer that's over a beat early doesn't close it.
-- An answer scores just when it's that step, the call is still open for you, and it's within a beat
-  of the figure's start. Scoring closes the call for you.
-- While you're in the hall, only an answer in your name changes your points, and it never lowers
-  them.
-
-**Only tested:** how many points an answer earns, runs, practice, who a figure names, the words of
-the calls, which lines count as answers, and that the hall is given the right time.
-
-### The band
-**Proved:** working out a beat always ends, and never panics, whatever guests have done, short of
-running out of memory or seating 2^63 couples. Each house dance, known by its title and composer, is
-always either playing or in the book, and the book never holds more than 20 dances. What's playing
-and the book have one version of each dance between them. A dance only leaves the band as its
-revision begins, or as a dance that's no revision begins and the book is left full.
-
-**Only tested:** the order of dances, which guest's dance a full book drops, that a house dance
-keeps its figures, the charts, and that the band keeps playing with 500 guests, odd input or a
-client that stops reading. A command isn't proved not to panic, but if one did, it would end only
-its own connection.
+The rest is **only tested**:
+- The proofs stop short of the clock and the network. Tests check that each beat lasts its length,
+  that your news is sent whole and in order, that hanging up sends you home and nobody else, and
+  that other guests can't get you disconnected if you read 2,000 bytes a second.
+- Plain models check the limits on talk and asks, which asks are refused, taken up or lapse, and
+  which dance a full book drops.
+- Samples and generated inputs check how commands are read, what guests are told, the charts, who a
+  figure names, how many points an answer earns, who partners an odd newcomer, the order of the
+  dances, and that Unicode's other controls are refused.
+- Tests check that the band plays on with 500 guests, odd or overlong lines, or a client that stops
+  reading. A command isn't proved not to panic, but if one did, it would end only its own
+  connection.

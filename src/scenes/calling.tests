@@ -2,6 +2,26 @@
 import server/scenarios { wait }
 import ./helpers { enter, enter_all, hear, seat_couple, send, sound_march, with_server }
 
+test "the example of dancing in README.md runs as shown" with scenarios {
+  with_server(() => {
+    enter("Ann")
+    _ = send("Ann", "join")
+    heard = hear("Ann", "You're") + hear("Ann", "NOW")
+    expect heard.ends_with("""
+      == "Come Away In", a 16-bar march by the band ==
+      Your set: L1 Ann   R1 (Lachlan)   L2 (Isla)   R2 (Fergus)
+      You're L1, lark of the ones. Dance for: partners, neighbors, ones, larks, firsts.
+      Type ask to find a partner.
+      >> circle left 4 keep  [o]
+         2
+         1
+         NOW
+
+      """)
+    expect send("Ann", "o") == "On the beat! +3 (score 3, 1 in a row)\n"
+  })
+}
+
 test "answers are judged against the beat" with scenarios {
   with_server(() => {
     seat_couple("Ann", "Bob")
