@@ -97,23 +97,19 @@ fn Session.carry_out(edit self, word: Str, rest: Str) -> Text {
     "sit" => change_hall((hall, tx) => hall.sit(edit tx, name))
     "ask" if rest.is_empty() => change_hall((hall, tx) => hall.ask_anyone(edit tx, name))
     "ask" => {
-      (other, role) =
-        parse_ask(rest) else fail Refusal.malformed("ask NAME, ask NAME as robin, or just ask")
+      (other, role) = parse_ask(rest) else fail Refusal.bad_ask
       change_hall((hall, tx) => hall.ask(edit tx, name, other, role, Clock.monotonic()))
     }
     "yes" => {
-      asker = parse_name(rest)
-        else fail Refusal.malformed("yes NAME, to dance with someone who has asked you")
+      asker = parse_name(rest) else fail Refusal.bad_yes
       change_hall((hall, tx) => hall.say_yes(edit tx, name, asker))
     }
     "no" => {
-      asker = parse_name(rest)
-        else fail Refusal.malformed("no NAME, to turn down someone who has asked you")
+      asker = parse_name(rest) else fail Refusal.bad_no
       change_hall((hall, tx) => hall.say_no(edit tx, name, asker))
     }
     "say" => {
-      words = Words.of(rest)
-        else fail Refusal.malformed("say WORDS, with up to {max_words_length} printable characters")
+      words = Words.of(rest) else fail Refusal.bad_words(max_words_length)
       change_hall((hall, tx) => hall.say(edit tx, name, words, Clock.monotonic()))
     }
     "scores" => shared_state.read(Shared, hall => hall.describe_scores(name))

@@ -7,9 +7,11 @@ pub type Refusal =
   // Any command
   | unknown_command
   | not_by_itself(word: Text)
-  | malformed(usage: Text)
   // Joining, asks and the answers to them
   | joined_already
+  | bad_ask
+  | bad_yes
+  | bad_no
   | not_here(Text)
   | yourself
   | not_asked_by(Text)
@@ -19,6 +21,7 @@ pub type Refusal =
   | asked_already(Text)
   | too_many_asks(Text)
   // Talk
+  | bad_words(max_length: Int)
   | too_fast
   | too_noisy
   // Drafts
@@ -39,9 +42,11 @@ pub fn Refusal.explain(self) -> Text {
   match self {
     :unknown_command => "I didn't catch that. Try help."
     :not_by_itself(word) => "Type {word} by itself, or say WORDS to talk."
-    :malformed(usage) => "Type {usage}."
 
     :joined_already => "You've joined already."
+    :bad_ask => "Type ask NAME, ask NAME as robin, or just ask."
+    :bad_yes => "Type yes NAME, to dance with someone who has asked you."
+    :bad_no => "Type no NAME, to turn down someone who has asked you."
     :not_here(name) => "{name} isn't here."
     :yourself => "You can't partner yourself."
     :not_asked_by(name) => "{name} hasn't asked you."
@@ -51,6 +56,7 @@ pub fn Refusal.explain(self) -> Text {
     :asked_already(name) => "You've asked {name} already this time through."
     :too_many_asks(name) => "{name} has had too many asks. Try again in a moment."
 
+    :bad_words(max_length) => "Type say WORDS, with up to {max_length} printable characters."
     :too_fast => "You're talking too fast. Try again in a moment."
     :too_noisy => "The hall is too noisy. Try again in a moment."
 
