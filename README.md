@@ -128,18 +128,18 @@ That the trace does what `figures` describes is **only tested**, for each figure
 ways to stand, and on generated dances.
 
 These are **proved** as well:
-- **Dances.** In an accepted dance's trace, nobody collides, joined hands are within reach, nobody
-  holds a hand in their dosido, and all hands end free. A dance that keeps all these rules passes
-  the check, and a tangle that the check names is really in the trace.
+- **Dances.** In an accepted dance's trace, no two dancers share a spot, joined hands are within
+  reach, nobody holds a hand in their dosido, and all hands end free. A dance that keeps all these
+  rules passes the check, and a tangle that the check names is really in the trace.
 - **The lines.** No two players are neighbors twice running, and no couple stands out twice running.
   When the lines change, everyone who was waiting comes in at an end and dances at once. You have
   one place at most, and keep your couple and your role until you sit, go home or keep a promise.
 - **Promises.** You're promised to one other guest at most, and only when one of you has taken up
   the other's ask. A promise stands until one of you sits or goes home, or else until the lines
   change, when you dance as partners in the roles that the asker chose.
-- **Calls.** Each figure has one call, which is open until its first beat is over. It scores once at
-  most, for the right step within a beat of the figure's start. While you're here, only your own
-  answers change your points, and they never lower them.
+- **Calls.** Each figure has one call, which is open until its first beat is over, unless you
+  answer, sit or go home. It scores once at most, for the right step within a beat of the figure's
+  start. While you're here, only your own answers change your points, and they never lower them.
 - **Talk.** Unless it's refused, a remark is queued after your name for every other guest, apart
   from one who is being disconnected or is 1,000 remarks behind. Its words hold no line break or
   other ASCII control, and are never taken for an answer or another command that changes anything.
